@@ -1,0 +1,47 @@
+// Gives each web address one spelling. Two spellings are the same address if a browser would send
+// the same request for both. Anything that a server can tell apart stays apart, such as a trailing
+// slash or `%7E` for `~`, because sites redirect between those, and merging them would invent
+// loops.
+import url
+
+const needs_escape = ascii_set_where(c => c <= ' ' or c == 0x7f or c is '"' | '<' | '>' | '\\')
+
+// Reads a whole address. Returns none if it isn't one, as when it has no scheme.
+pub fn parse(text: Str) -> Text? { resolve("", text) }
+
+// Reads a redirect's location, which may be relative to the address `base`.
+pub fn resolve(base: Str, location: Str) -> Text? {
+  whole = try url.resolve_as_written(base, escaped(location.trim()))
+  parts = try Url.raw_parts(whole)
+  scheme = (try parts.scheme).lower_ascii()
+  query = if parts.query is some(given) { "?{given}" } else { "" }
+  host = parts.host else return "{scheme}:{parts.path}{query}"
+
+  user = if parts.userinfo is some(given) { "{given}@" } else { "" }
+  port = if parts.port is some(given) and not is_default_port(scheme, given) {
+    ":{given}"
+  } else {
+    ""
+  }
+
+  path = if parts.path.is_empty() { "/" } else { parts.path }
+  "{scheme}://{user}{host.lower_ascii()}{port}{path}{query}"
+}
+
+fn is_default_port(scheme: Str, port: Int) -> Bool {
+  (scheme == "http" and port == 80) or (scheme == "https" and port == 443)
+}
+
+// The result is printable ASCII, which the picture relies on to measure its labels.
+fn escaped(text: Str) -> Text {
+  var out = ""
+  for byte in text.bytes {
+    if byte >= 0x80 or needs_escape.has(byte) {
+      out.add("%{byte.hex(2).upper_ascii()}")
+    } else {
+      out.push(byte)
+    }
+  }
+
+  out
+}
