@@ -1,0 +1,67 @@
+// Reads the archivist's CSV file of captures.
+import csv
+import time
+import ./address
+
+pub type Status = Int where 200 <= it <= 599
+
+// What an address answered at one moment. Only a redirect has a target.
+pub data Capture { address: Text, made: Moment, status: Status, target: Text? = none }
+
+pub table Problem | message: Str {
+  bad_header      | "the first row must name the columns url, timestamp, status and location"
+  bad_url         | "the url must be a whole address, such as http://example.org/news"
+  bad_timestamp   | "the timestamp must be like 2009-03-01, 20090301142500 or 2009-03-01T14:25:00Z"
+  bad_status      | "the status must be a number from 200 to 599"
+  bad_location    | "the location isn't an address"
+}
+
+pub data BadRow { line: Int, problem: Problem }
+
+const columns: [Str; 4] = ["url", "timestamp", "status", "location"]
+
+// Returns a capture for each row, in the file's order.
+pub fn parse(text: Str) -> List<Capture> {
+  var reader = csv.named_reader(text, ',')
+  reader.rename_columns(name => name.trim().lower_ascii())
+  if not columns.all(column => reader.names.has(column)) {
+    fail BadRow { line: reader.line, problem: :bad_header }
+  }
+
+  var all = List<Capture>()
+  while reader.next() {
+    capture = parse_row(reader) catch problem { fail BadRow { line: reader.line, problem } }
+    all.push(capture)
+  }
+
+  all
+}
+
+fn parse_row(row: csv.Reader) -> Capture {
+  source = address.parse(cell(row, "url")) else fail Problem.bad_url
+  made = parse_timestamp(cell(row, "timestamp")) else fail Problem.bad_timestamp
+  number = cell(row, "status").parse_digits(10) else fail Problem.bad_status
+  status = Status.of(number) else fail Problem.bad_status
+
+  // Archive indexes write a dash for an empty field.
+  location = cell(row, "location")
+  if not is_redirect(status) or location is "" | "-" {
+    return Capture { address: source, made, status }
+  }
+
+  target = address.resolve(source, location) else fail Problem.bad_location
+  Capture { address: source, made, status, target }
+}
+
+fn cell(row: csv.Reader, column: Str) -> Str {
+  (row.get(column) else panic("the header was checked")).trim()
+}
+
+// 304 Not Modified says that the page is still there.
+pub fn is_redirect(status: Status) -> Bool { 300 <= status < 400 and status != 304 }
+
+fn parse_timestamp(text: Str) -> Moment? {
+  if time.Date.parse(text) is some(day) { return day.start_of_day() }
+  if text.size != 14 or not text.bytes.all(byte => byte.is_digit()) { return time.parse(text) }
+  time.parse("{text[..4]}-{text[4..6]}-{text[6..8]}T{text[8..10]}:{text[10..12]}:{text[12..]}Z")
+}

@@ -1,0 +1,48 @@
+import ./helpers { answer, redirect }
+
+fn parse_rows(rows: Str) -> List<Capture> { parse("url,timestamp,status,location\n{rows}") }
+
+test "rows are read in order, and a location is resolved" {
+  expect parse_rows("http://a.org/x/old,2001-02-03,301,new\nHTTP://A.org,1999-12-31,404,\n")
+    == [redirect("/x/old", "2001-02-03", "/x/new"), answer("/", "1999-12-31", 404)]
+  expect parse_rows("").is_empty()
+}
+
+test "columns are found by name, as a spreadsheet writes them" {
+  text =
+    "\u{feff}Status, URL,note,Location,Timestamp\r\n200,\"http://a.org/a,b\",hi,,2001-02-03\r\n"
+  expect parse(text) == [answer("/a,b", "2001-02-03", 200)]
+}
+
+test "each form of timestamp is read as UTC" {
+  timestamp = each("20010203230405", "2001-02-03T23:04:05Z", "2001-02-04T01:04:05+02:00")
+  expect parse_rows("http://a.org/,{timestamp},200,")[0].made == Moment.from_seconds(981_241_445)
+}
+
+test "only a redirect with a location has a target" {
+  ending = each("200,/x", "304,/x", "404,/x", "302,", "302,-")
+  expect parse_rows("http://a.org/,2001-02-03,{ending}")[0].target is none
+}
+
+test "a bad row is refused, with its line" {
+  (row, problem) = each(
+    ("/x,2001-02-03,200,", Problem.bad_url),
+    ("http://a.org/,2001-02-30,200,", Problem.bad_timestamp),
+    ("http://a.org/,20010203250000,200,", Problem.bad_timestamp),
+    ("http://a.org/,,200,", Problem.bad_timestamp),
+    ("http://a.org/,2001-02-03,-,", Problem.bad_status),
+    ("http://a.org/,2001-02-03,600,", Problem.bad_status),
+    ("http://a.org/,2001-02-03,301,http://", Problem.bad_location),
+  )
+  expect parse_rows("http://a.org/,2001-02-03,200,\n\n{row}") fails BadRow(bad)
+    and bad == BadRow { line: 4, problem }
+}
+
+expect parse(each("", "url,timestamp,status\n")) fails BadRow { line: 1, problem: :bad_header }
+expect parse_rows("http://a.org/,2001-02-03") fails csv.ParseError { line: 2, .. }
+
+test "a damaged file is read or refused, without a panic" (position: u16, inserted: Text) {
+  rows = "http://a.org/x,20010203040506,301,../y?z\n\"http://a.org/y\",2001-02-03,200,\n"
+  at = Int(position) % rows.size
+  _ = parse_rows("{rows[..at]}{inserted}{rows[at + 1..]}") catch _ { return }
+}
