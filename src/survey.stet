@@ -1,0 +1,130 @@
+// Works out what each address was doing on the chosen day.
+import time
+import ./captures { Capture }
+
+pub type Evidence = captured(Capture) | captured_later | never_captured
+
+// `next` is the position in the survey of the address that this one forwards to.
+pub data Entry { address: Text, evidence: Evidence, next: Size? }
+
+// Whether `evidence` is what the captures say about `address` on `day`.
+spec fn is_fair(evidence: Evidence, address: Text, all: [Capture], day: time.Date) -> Bool {
+  match evidence {
+    :captured(chosen) => all.has(chosen)
+      and chosen.address == address
+      and time.date(chosen.made) <= day
+      and every other in all {
+        if other.address == address and time.date(other.made) <= day { other.made <= chosen.made }
+      }
+    :captured_later => (any other in all { other.address == address }) and every other in all {
+      if other.address == address { time.date(other.made) > day }
+    }
+    :never_captured => every other in all { other.address != address }
+  }
+}
+
+spec fn points_at_target(entry: Entry, addresses: [Text]) -> Bool {
+  if entry.evidence is :captured(capture) and capture.target is some(target) {
+    entry.next is some(at) and at < addresses.size and addresses[at] == target
+  } else {
+    entry.next is none
+  }
+}
+
+spec fn lists_each_once(addresses: [Text], all: [Capture]) -> Bool {
+  (every i in 0..addresses.size {
+    every j in 0..i { addresses[j] < addresses[i] }
+  })
+    and (every capture in all { addresses.has(capture.address) })
+    and (every capture in all {
+      if capture.target is some(target) { addresses.has(target) }
+    })
+    and every address in addresses {
+      any capture in all { capture.address == address or capture.target == address }
+    }
+}
+
+// Returns an entry for each distinct address that the captures name, in alphabetical order.
+pub fn on_day(all: [Capture], day: time.Date) -> List<Entry> {
+  claim every entry in result { is_fair(entry.evidence, entry.address, all, day) }
+  claim every entry in result { points_at_target(entry, result.map(other => other.address)) }
+  claim lists_each_once(result.map(entry => entry.address), all)
+
+  histories = all.group_by(capture => capture.address)
+  addresses = distinct_addresses(all)
+  var entries = List<Entry>()
+  for at, address in addresses {
+    invariant entries.map(entry => entry.address) == addresses[..at]
+    invariant every entry in entries { points_at_target(entry, addresses) }
+    invariant every entry in entries { is_fair(entry.evidence, entry.address, all, day) }
+
+    evidence = if histories.get(address) is some(history) {
+      evidence_on(history, day)
+    } else {
+      :never_captured
+    }
+
+    next = if evidence is :captured(capture) and capture.target is some(target) {
+      some(position(addresses, target))
+    } else {
+      none
+    }
+
+    entries.push(Entry { address, evidence, next })
+  }
+
+  entries
+}
+
+fn position(addresses: [Text], wanted: Text) -> Size {
+  proved require addresses.has(wanted)
+  proved require every i in 0..addresses.size {
+    every j in 0..i { addresses[j] < addresses[i] }
+  }
+
+  claim result < addresses.size and addresses[result] == wanted
+
+  addresses.partition_point(other => other < wanted)
+}
+
+fn distinct_addresses(all: [Capture]) -> List<Text> {
+  claim lists_each_once(result, all)
+
+  var addresses = Set<Text>()
+  for at, capture in all {
+    invariant every done in all[..at] { addresses.has(done.address) }
+    invariant every done in all[..at] {
+      if done.target is some(target) { addresses.has(target) }
+    }
+
+    invariant every address in addresses {
+      any done in all { done.address == address or done.target == address }
+    }
+
+    addresses.add(capture.address)
+    if capture.target is some(target) { addresses.add(target) }
+  }
+
+  addresses.keys().sorted()
+}
+
+// Chooses among the captures of one address. Of two that were made together, the later row wins.
+fn evidence_on(history: [Capture], day: time.Date) -> Evidence {
+  claim (result is :never_captured) == history.is_empty()
+  claim (result is :captured(_)) == history.any(capture => time.date(capture.made) <= day)
+  claim if result is :captured(chosen) {
+    history.has(chosen) and time.date(chosen.made) <= day and every other in history {
+      if time.date(other.made) <= day { other.made <= chosen.made }
+    }
+  }
+
+  var latest: Size? = none
+  for at, capture in history {
+    if time.date(capture.made) > day { continue }
+    if latest is some(best) and history[best].made > capture.made { continue }
+    latest = at
+  }
+
+  if latest is some(best) { return :captured(history[best]) }
+  if history.is_empty() { :never_captured } else { :captured_later }
+}
