@@ -1,0 +1,61 @@
+// Gives each address its final fate on the chosen day.
+import time
+import ./captures { Capture, is_redirect }
+import ./drainage
+import ./survey { Entry }
+
+pub table Fate | label: Str {
+  page         | "page"
+  dead_end     | "dead end"
+  endless      | "loop"
+  unknown      | "unknown"
+}
+
+// `end` is the position of the address where this one's forwarding stops, or of one in its loop.
+pub data Place { entry: Entry, end: Size, fate: Fate }
+
+// The fate of every address whose route ends at `end`.
+fn fate_at(end: Entry) -> Fate {
+  if end.next is not none { return :endless }
+  :captured(capture) = end.evidence else return :unknown
+
+  // The capture doesn't say where this redirect went, so it may well have reached a page.
+  if is_redirect(capture.status) { return :unknown }
+  if capture.status >= 400 { :dead_end } else { :page }
+}
+
+// Returns a place for each distinct address, in alphabetical order.
+pub fn on_day(all: [Capture], day: time.Date) -> List<Place> {
+  // An address that has no capture by that day is unknown.
+  claim every place in result {
+    if not all.any(
+      capture => capture.address == place.entry.address and time.date(capture.made) <= day
+    ) {
+      place.fate is :unknown
+    }
+  }
+
+  // Nothing is called dead unless the capture at its end shows an error.
+  claim every place in result {
+    place.end < result.size
+      and if place.fate is :dead_end {
+        result[place.end].entry.evidence is :captured(capture) and capture.status >= 400
+      }
+  }
+
+  // An address shares the fate of its target, or else it's its own end, and isn't in a loop.
+  claim every at, place in result {
+    if place.entry.next is some(target) {
+      target < result.size and place.end == result[target].end and place.fate == result[target].fate
+    } else {
+      place.end == at and place.fate is not :endless
+    }
+  }
+
+  entries = survey.on_day(all, day)
+  routes = drainage.routes(entries.map(entry => entry.next))
+  List.filled_by(entries.size, at => {
+    end = routes[at].end
+    Place { entry: entries[at], end, fate: fate_at(entries[end]) }
+  })
+}
