@@ -1,0 +1,23 @@
+// Lists every address with its fate, as CSV.
+import csv
+import time
+import ./fates { Place }
+
+// Every address begins with its scheme, so a spreadsheet can't take a cell for a formula.
+pub fn text(places: [Place]) -> Text {
+  var out = csv.Writer.for_programs(',', line_ending: :lf)
+  out.write_row(["url", "fate", "ends_at", "captured", "status", "location"])
+  for place in places {
+    out.write_row(
+      [place.entry.address, place.fate.label, places[place.end].entry.address]
+        + capture_cells(place)
+    )
+  }
+
+  out.take_text()
+}
+
+fn capture_cells(place: Place) -> List<Text> {
+  :captured(capture) = place.entry.evidence else return ["", "", ""]
+  ["{time.date(capture.made)}", "{capture.status}", capture.target else ""]
+}
