@@ -2,6 +2,7 @@
 import time
 import ./captures { Capture, is_redirect }
 import ./drainage
+import ./gaps
 import ./survey { Entry }
 
 pub table Fate | label: Str {
@@ -12,7 +13,8 @@ pub table Fate | label: Str {
 }
 
 // `end` is the position of the address where this one's forwarding stops, or of one in its loop.
-pub data Place { entry: Entry, end: Size, fate: Fate }
+// `years_apart` is the gap between the captures that its hop joins.
+pub data Place { entry: Entry, end: Size, fate: Fate, years_apart: Int? }
 
 // The fate of every address whose route ends at `end`.
 fn fate_at(end: Entry) -> Fate {
@@ -56,6 +58,11 @@ pub fn on_day(all: [Capture], day: time.Date) -> List<Place> {
   routes = drainage.routes(entries.map(entry => entry.next))
   List.filled_by(entries.size, at => {
     end = routes[at].end
-    Place { entry: entries[at], end, fate: fate_at(entries[end]) }
+    Place {
+      entry: entries[at],
+      end,
+      fate: fate_at(entries[end]),
+      years_apart: gaps.years_apart(entries[at], entries),
+    }
   })
 }

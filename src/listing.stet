@@ -6,7 +6,7 @@ import ./fates { Place }
 // Every address begins with its scheme, so a spreadsheet can't take a cell for a formula.
 pub fn text(places: [Place]) -> Text {
   var out = csv.Writer.for_programs(',', line_ending: :lf)
-  out.write_row(["url", "fate", "ends_at", "captured", "status", "location"])
+  out.write_row(["url", "fate", "ends_at", "captured", "status", "location", "years_apart"])
   for place in places {
     out.write_row(
       [place.entry.address, place.fate.label, places[place.end].entry.address]
@@ -18,6 +18,7 @@ pub fn text(places: [Place]) -> Text {
 }
 
 fn capture_cells(place: Place) -> List<Text> {
-  :captured(capture) = place.entry.evidence else return ["", "", ""]
-  ["{time.date(capture.made)}", "{capture.status}", capture.target else ""]
+  :captured(capture) = place.entry.evidence else return ["", "", "", ""]
+  gap = if place.years_apart is some(years) { "{years}" } else { "" }
+  ["{time.date(capture.made)}", "{capture.status}", capture.target else "", gap]
 }

@@ -11,11 +11,11 @@ const site = """
   """
 
 const site_table = """
-  url,fate,ends_at,captured,status,location
-  http://a.org/lost,unknown,http://a.org/nowhere,2004-02-03,302,http://a.org/nowhere
-  http://a.org/new,page,http://a.org/new,2004-02-03,200,
-  http://a.org/nowhere,unknown,http://a.org/nowhere,,,
-  http://a.org/old,page,http://a.org/new,2001-02-03,301,http://a.org/new
+  url,fate,ends_at,captured,status,location,years_apart
+  http://a.org/lost,unknown,http://a.org/nowhere,2004-02-03,302,http://a.org/nowhere,
+  http://a.org/new,page,http://a.org/new,2004-02-03,200,,
+  http://a.org/nowhere,unknown,http://a.org/nowhere,,,,
+  http://a.org/old,page,http://a.org/new,2001-02-03,301,http://a.org/new,3
 
   """
 
