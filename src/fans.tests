@@ -1,0 +1,91 @@
+import ./captures { Capture }
+import ./helpers { Sample, answer, date, redirect }
+
+const day = "2005-01-01"
+
+// Describes each tree by its nodes' patterns and counts. A marked node ends with "!".
+fn outline(all: [Capture]) -> List<Text> {
+  places = fates.on_day(all, date(day))
+  trees(places, Rules { fan_size: 3, gap_years: 2 }).map(
+    tree => tree.nodes
+      .map(node => {
+        name = likeness.pattern(node.members.map(at => places[at].entry.address))
+        "{name.trim_prefix("http://a.org")} {node.members.size}{if node.is_marked { "!" } else { "" }}"
+      })
+      .join(", ")
+  )
+}
+
+fn redirects(count: Int, from: Str, to: Str, made: Str = day) -> List<Capture> {
+  List.filled_by(count, i => redirect(from.replace("N", "{i}"), made, to.replace("N", "{i}")))
+}
+
+test "enough similar addresses with one target make a fan" {
+  expect outline(redirects(3, "/x/N", "/")) == ["/ 1, /x/* 3"]
+  expect outline(redirects(2, "/x/N", "/")) == ["/ 1, /x/0 1, /x/1 1"]
+}
+
+test "a fan doesn't hide a marked hop" {
+  all = redirects(4, "/x/N", "/", "2003-01-02")
+    + [redirect("/x/old", "2003-01-01", "/"), answer("/", day, 200)]
+  expect outline(all) == ["/ 1, /x/* 4, /x/old 1!"]
+}
+
+test "similar trees are folded together, unless they end differently" {
+  all = redirects(4, "/old/N", "/new/N") + [answer("/new/3", day, 404)]
+  expect outline(all) == ["/new/* 3, /old/* 3", "/new/3 1, /old/3 1"]
+}
+
+test "similar loops are folded into one ring" {
+  all = redirects(3, "/x/N", "/y/N") + redirects(3, "/y/N", "/x/N") + [redirect("/z", day, "/y/1")]
+  expect outline(all) == ["/x/* 3, /y/* 3, /z 1"]
+}
+
+test "an address that drains ten others keeps its name" {
+  small = redirects(3, "/old/N", "/new/N")
+  expect outline(small + redirects(9, "/x/N", "/new/hub")) == ["/new/* 4, /x/* 9, /old/* 3"]
+  expect outline(small + redirects(10, "/x/N", "/new/hub"))
+    == ["/new/hub 1, /x/* 10", "/new/* 3, /old/* 3"]
+}
+
+test "only a crowd is folded by a looser likeness" {
+  crowd = "abcdefghi".char_list().map(folder => redirect("/x/{folder}/index", day, "/"))
+  expect outline(crowd) == ["/ 1, /x/*/index 9"]
+  expect outline(crowd[..8])[0].count("/index 1") == 8
+}
+
+fn check_trees(places: [Place], rules: Rules) {
+  var drawn = List<Size>()
+  for tree in trees(places, rules) {
+    for at, node in tree.nodes {
+      drawn.extend(node.members)
+      expect node.members.size == 1 or node.members.size >= rules.fan_size
+      expect node.flow == node.members.size + node.feeders.sum(feeder => tree.nodes[feeder].flow)
+      fed = tree.nodes.find_where(other => other.feeders.has(at))
+      expect (fed is none) == (at < tree.outlet_size)
+      onward = tree.nodes[fed else ((at + 1) % tree.outlet_size)]
+      for member in node.members {
+        place = places[member]
+        expect place.fate == tree.fate
+        expect node.is_marked == ((place.years_apart else 0) >= rules.gap_years)
+        expect (place.entry.next is none) == (at == 0 and tree.fate != :endless)
+        if place.entry.next is some(target) { expect onward.members.has(target) }
+      }
+    }
+  }
+
+  expect drawn.sorted() == List.filled_by(places.size, at => at)
+}
+
+test "each address is drawn once, with its own fate, mark and target" (samples: List<Sample>) {
+  places = fates.on_day(samples.map(sample => sample.capture()), date(day))
+  for fan_size in 2..=3 { check_trees(places, Rules { fan_size, gap_years: 2 }) }
+}
+
+test "the same holds when every address has been captured" (
+  replies: [(helpers.Year, helpers.Reply); 24],
+) {
+  var all = List<Capture>()
+  for page, (year, reply) in replies { all.push(Sample { page, year, reply }.capture()) }
+  check_trees(fates.on_day(all, date("2006-01-01")), Rules { fan_size: 2, gap_years: 3 })
+}
