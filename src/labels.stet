@@ -1,0 +1,91 @@
+// The words that the picture shows for a node.
+import time
+import ./captures { is_redirect }
+import ./fans { Node }
+import ./fates { Place }
+import ./likeness
+
+const max_name_size = 56
+const max_tooltip_lines = 20
+
+// `gap` is empty unless the node's hop is marked.
+pub data Label { name: Text, detail: Text, gap: Text, tooltip: Text }
+
+// The scheme and host that most addresses have. Labels leave it out.
+pub fn home(places: [Place]) -> Text? {
+  var counts = Map<Text, Int>()
+  for place in places { counts.increment(likeness.origin(place.entry.address)) }
+  (try counts.entry_list().min_by(entry => -entry.value)).key
+}
+
+pub fn of(node: Node, places: [Place], home: Str) -> Label {
+  members = node.members.map(at => places[at])
+  pattern = likeness.pattern(members.map(place => place.entry.address))
+  name = shortened(if pattern.starts_with("{home}/") { pattern[home.size..] } else { pattern })
+  Label {
+    name: if members.size == 1 { name } else { "{members.size.with_commas()} × {name}" },
+    detail: detail(members),
+    gap: if node.is_marked { gap(members) } else { "" },
+    tooltip: tooltip(members, places),
+  }
+}
+
+fn shortened(name: Str) -> Text {
+  if name.size <= max_name_size { return name }
+  "{name.first_bytes(max_name_size / 2)}…{name.last_bytes(max_name_size / 2 - 1)}"
+}
+
+// The members of a fan share their status, so the first can speak for all.
+fn detail(members: [Place]) -> Text {
+  match members[0].entry.evidence {
+    :never_captured => "never captured"
+    :captured_later => "not captured until later"
+    :captured(capture) => {
+      note = if is_redirect(capture.status) and capture.target is none {
+        " with no location"
+      } else {
+        ""
+      }
+
+      "{capture.status}{note} · {when_captured(members)}"
+    }
+  }
+}
+
+fn when_captured(members: [Place]) -> Text {
+  days = members
+    .filter_map(place => if place.entry.evidence is :captured(capture) {
+      some(time.date(capture.made))
+    } else {
+      none
+    })
+    .sorted()
+  (first, last) = (days[0], days[days.size - 1])
+  if first == last { "{first}" } else { span(first.year, last.year) }
+}
+
+fn gap(members: [Place]) -> Text {
+  years = members.map(place => place.years_apart else panic("a marked hop has a gap")).sorted()
+  most = years[years.size - 1]
+  "{span(years[0], most)} {if most == 1 { "year" } else { "years" }} apart"
+}
+
+fn span(low: Int, high: Int) -> Text {
+  if low == high { "{low}" } else { "{low}–{high}" }
+}
+
+fn tooltip(members: [Place], places: [Place]) -> Text {
+  var lines = members.first_items(max_tooltip_lines).map(place => {
+    if place.entry.next is some(target) {
+      "{place.entry.address} → {places[target].entry.address}"
+    } else {
+      place.entry.address
+    }
+  })
+
+  if members.size > lines.size {
+    lines.push("and {(members.size - lines.size).with_commas()} more")
+  }
+
+  lines.join("\n")
+}
