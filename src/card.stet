@@ -1,0 +1,164 @@
+// Draws one tree on a card, under a heading that names its end and gives its count.
+import markup
+import math { pi, tau }
+import ./fans { Node, Tree }
+import ./labels { Label }
+import ./layout { Branch, Layout, Ring }
+import ./shapes { moved, text_width }
+
+const padding = 16
+const heading_height = 58
+const name_size = 12  // These sizes match style.html.
+const detail_size = 10
+const title_size = 13
+
+pub data Card { width: Int, height: Int, markup: Html }
+
+// `words` has a label for each of the tree's nodes.
+pub fn of(tree: Tree, words: [Label]) -> Card {
+  plan = layout.of(tree, List.filled_by(words.size, at => room_for(tree.nodes[at], words[at])))
+  is_bare = plan.ring is none and tree.nodes.size == 1
+  (title, subtitle) = heading(tree, words[0])
+  count = tree.count().with_commas()
+  heading_width = 36
+    + max(text_width(title, title_size), text_width(subtitle, detail_size))
+    + 24
+    + text_width(count, 20)
+  width = max(heading_width, plan.left + plan.right) + 2 * padding
+  height = heading_height + if is_bare { 0 } else { 2 * plan.half_height + padding }
+  drawing: Html = if is_bare {
+    ""
+  } else {
+    moved(
+      (width + plan.left - plan.right) / 2,
+      heading_height + plan.half_height,
+      Artist { tree, words, plan }.drawing(),
+    )
+  }
+
+  markup: Html = """
+    <g class='{tree.fate.name}'><rect class='card' width='{width}' height='{height}' rx='10'/>
+    <g><title>{words[0].tooltip}</title>{moved(padding + 13, 29, shapes.symbol(tree.fate))}
+    <text class='title' x='{padding + 36}' y='26'>{title}</text><text class='detail' x='{padding + 36}' y='42'>{subtitle}</text></g>
+    <text class='count' x='{width - padding}' y='35'>{count}</text>
+    {drawing}</g>
+    """
+  Card { width, height, markup }
+}
+
+fn heading(tree: Tree, end: Label) -> (Text, Text) {
+  if tree.fate is not :endless { return (end.name, end.detail) }
+  loops = tree.nodes[0].members.size
+  hops = tree.outlet_size.with_noun("hop", "hops")
+  (end.name, if loops == 1 { "a loop of {hops}" } else { "{loops.with_commas()} loops of {hops}" })
+}
+
+fn room_for(node: Node, label: Label) -> Int {
+  below = text_width(label.detail, detail_size)
+    + if node.is_marked { text_width(" · {label.gap}", detail_size) } else { 0 }
+  max(text_width(label.name, name_size), below) + 26 + marker_size(node)
+}
+
+fn marker_size(node: Node) -> Int {
+  if node.members.size > 1 { shapes.fan_length } else { 5 }
+}
+
+// A line grows with the number of addresses that drain through it.
+fn thickness(flow: Int) -> Text { min(1.4 + 0.7 * F64(flow).ln(), 6.0).to_fixed(1) }
+
+fn hop_class(node: Node) -> Str {
+  if node.is_marked { "marked" } else { "plain" }
+}
+
+type Artist { tree: read Tree, words: [Label], plan: read Layout }
+
+fn Artist.drawing(self) -> Html {
+  var out: Html = ""
+  for at, node in reverse @tree.nodes {
+    for feeder in node.feeders { out.add(@branch(feeder, @plan.branches[at])) }
+  }
+
+  some(ring) = @plan.ring else return "{out}{@end()}"
+  for at in 0..@tree.outlet_size { out.add(@ring_hop(at, ring)) }
+  for at in 0..@tree.outlet_size { out.add(@ring_member(at, ring)) }
+  out
+}
+
+// The hop runs from the node's marker, under its name, to the outer end of the branch that it
+// feeds.
+fn Artist.branch(self, at: Size, onto: Branch) -> Html {
+  (node, branch) = (@tree.nodes[at], @plan.branches[at])
+  sign = branch.side.sign
+  (start, inner, finish) =
+    (sign * (branch.outer - marker_size(node)), sign * branch.inner, sign * onto.outer)
+  middle = (inner + finish) / 2
+  marker = if node.members.size > 1 { shapes.fan(node.members.size, sign) } else { shapes.dot() }
+  """
+    <g class='{hop_class(node)}'><title>{@words[at].tooltip}</title><path class='hop' stroke-width='{thickness(node.flow)}' d='M{start} {branch.y}H{inner}C{middle} {branch.y} {middle} {onto.y} {finish} {onto.y}'/>{moved(inner + sign * 4, branch.y, shapes.arrow(90 + sign * 90))}{moved(start, branch.y, marker)}{@label(at, start - sign * 9, sign > 0)}</g>
+
+    """
+}
+
+fn Artist.label(self, at: Size, x: Int, ends_there: Bool) -> Html {
+  (label, y) = (@words[at], @plan.branches[at].y)
+  gap: Html = if label.gap.is_empty() { "" } else { " · <tspan class='gap'>{label.gap}</tspan>" }
+  weight = if at < @tree.outlet_size or @tree.nodes[at].members.size > 1 {
+    "bold"
+  } else {
+    "normal"
+  }
+
+  "<g text-anchor='{if ends_there { "end" } else { "start" }}'><text class='name' font-weight='{weight}' x='{x}' y='{y - 7}'>{label.name}</text><text class='detail' x='{x}' y='{y + 15}'>{label.detail}{gap}</text></g>"
+}
+
+fn Artist.end(self) -> Html {
+  "<g><title>{@words[0].tooltip}</title>{halo(@tree.nodes[0], 14)}{shapes.symbol(@tree.fate)}</g>"
+}
+
+// Ripples show that an end, or a loop's member, stands for several addresses.
+fn halo(node: Node, radius: Int) -> Html {
+  if node.members.size == 1 { return "" }
+  "<circle class='ripple' r='{radius + 7}'/><circle class='ripple' r='{radius + 3}'/>"
+}
+
+// Where a loop's member is on its ring, in radians. It grows clockwise, from the bottom.
+fn Artist.angle(self, at: Size, ring: Ring) -> F64 {
+  branch = @plan.branches[at]
+  from_bottom = (F64(branch.y) / F64(ring.half_height)).acos()
+  if branch.side is :left { from_bottom } else { tau - from_bottom }
+}
+
+fn point_on(ring: Ring, angle: F64) -> (Int, Int) {
+  (pixels(-F64(ring.half_width) * angle.sin()), pixels(F64(ring.half_height) * angle.cos()))
+}
+
+fn pixels(length: F64) -> Int {
+  length.round().to_int() else panic("a point on a ring is finite")
+}
+
+// The hop is drawn as two arcs, since one arc can't go all the way around.
+fn Artist.ring_hop(self, at: Size, ring: Ring) -> Html {
+  from = @angle(at, ring)
+  to = if at + 1 < @tree.outlet_size { @angle(at + 1, ring) } else { @angle(0, ring) + tau }
+  halfway = (from + to) / 2.0
+  ((x0, y0), (x1, y1), (x2, y2)) =
+    (point_on(ring, from), point_on(ring, halfway), point_on(ring, to))
+  heading_to = (-F64(ring.half_height) * halfway.sin()).atan2(-F64(ring.half_width) * halfway.cos())
+  arc = "A{ring.half_width} {ring.half_height} 0 0 1"
+  "<g class='{hop_class(@tree.nodes[at])}'><path class='hop' stroke-width='3' d='M{x0} {y0}{arc} {x1} {y1}{arc} {x2} {y2}'/>{moved(x1, y1, shapes.arrow(pixels(heading_to * 180.0 / pi)))}</g>\n"
+}
+
+// Its feeders gather on a stem, which runs under its name to the ring.
+fn Artist.ring_member(self, at: Size, ring: Ring) -> Html {
+  (node, branch) = (@tree.nodes[at], @plan.branches[at])
+  sign = branch.side.sign
+  (x, _) = point_on(ring, @angle(at, ring))
+  stem: Html = if node.feeders.is_empty() {
+    "<path class='ribs' d='M{sign * (branch.inner + 4)} {branch.y}H{x}'/>"
+  } else {
+    "<path class='hop' stroke-width='{thickness(node.flow - node.members.size)}' d='M{sign * branch.outer} {branch.y}H{x}'/>{moved(sign * branch.inner, branch.y, shapes.arrow(90 + sign * 90))}"
+  }
+
+  marker: Html = "{halo(node, 5)}<circle class='solid' r='6'/>"
+  "<g><title>{@words[at].tooltip}</title>{stem}{moved(x, branch.y, marker)}{@label(at, sign * (branch.inner + 10), sign < 0)}</g>\n"
+}
