@@ -5,14 +5,19 @@ import io
 import system
 import time
 import ./captures
+import ./fans
 import ./fates
 import ./listing
+import ./picture
 
-// Shows where a preserved site's addresses end up on a chosen day.
+// Draws where a preserved site's addresses end up on a chosen day, as an SVG.
 data Options {
   file: cli.FileOrDash,  // a CSV file with the columns url, timestamp, status and location, or -
-  day: time.Date,        // the day to examine, as YYYY-MM-DD
-  out: cli.File?,        // save to this file, and don't print
+  day: time.Date,  // the day to examine, as YYYY-MM-DD
+  out: cli.File?,  // save to this file, and don't print
+  fan_size: fans.FanSize = 5,  // fold similar addresses when there are at least this many
+  gap_years: fans.GapYears = 2,  // mark hops whose captures are at least this many years apart
+  list: Bool,  // list every address as CSV, in place of the picture
 }
 
 Options is cli.Cli {
@@ -59,7 +64,8 @@ fn refuse_to_overwrite_captures(options: Options) {
 fn run(options: Options) {
   refuse_to_overwrite_captures(options)
   places = fates.on_day(read_captures(options.file), options.day)
-  output = listing.text(places)
+  rules = fans.Rules { fan_size: options.fan_size, gap_years: options.gap_years }
+  output = if options.list { listing.text(places) } else { picture.svg(places, options.day, rules) }
   io.save_or_print(options.out?.path(), add => add(output)) catch e {
     fail Failure { trouble: :output_lost, message: "couldn't write the output: {e}" }
   }

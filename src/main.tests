@@ -29,9 +29,20 @@ fn refusal(exit_code: u8, message: Str) -> CommandResult {
 
 test "the table is printed or saved, from a file or standard input" with scenarios {
   with_tool(() => {
-    expect run_command("in --on 2005-01-01") == CommandResult { stdout: site_table }
-    expect run_command("- --on 2005-01-01 -o out", input: site) == CommandResult {}
+    expect run_command("in --on 2005-01-01 --list") == CommandResult { stdout: site_table }
+    expect run_command("- --on 2005-01-01 --list -o out", input: site) == CommandResult {}
     expect read_file("out") == site_table
+  })
+}
+
+test "the picture is the default, and its options reach it" with scenarios {
+  with_tool(() => {
+    drawn = run_command("in --on 2005-01-01").stdout
+    expect drawn.starts_with("<svg ") and drawn.contains("Where 4 addresses ended up on 2005-01-01")
+    expect drawn.contains(">3 years apart<")
+    expect not run_command("in --on 2005-01-01 --gap-years 4").stdout.contains("years apart<")
+    expect run_command("in --on 2000-01-01").stdout.count("class='card'") == 4
+    expect run_command("in --on 2000-01-01 --fan-size 3").stdout.contains(">3 × /*<")
   })
 }
 
@@ -51,6 +62,8 @@ test "bad captures are refused, and nothing is saved" with scenarios {
 test "bad arguments are refused, and the captures are never overwritten" with scenarios {
   with_tool(() => {
     expect run_command("in").exit_code == 2
+    expect run_command("in --on 2005-01-01 --fan-size 1").exit_code == 2
+    expect run_command("in --on 2005-01-01 --gap-years 0").exit_code == 2
     expect run_command("in --on 2005-02-30").exit_code == 2
     expect run_command("x --on 2005-01-01") == refusal(2, "\"x\": no such file or folder")
     expect run_command("in --on 2005-01-01 -o ./in")
@@ -101,8 +114,10 @@ test "each address's fate matches a simple model" (rows: List<Row>, day: Day) wi
     .filter(name => rows.any(row => row.name == name or row.reply == :moved(name)))
     .map(name => "http://a.org/{name.name} {model_fate(rows, name, day)}")
   with_tool(() => {
-    result =
-      run_command("- --on 2001-01-0{day}", input: header + rows.map(row => row.line()).join(""))
+    result = run_command(
+      "- --on 2001-01-0{day} --list",
+      input: header + rows.map(row => row.line()).join(""),
+    )
     expect csv.rows(result.stdout, ',')[1..].map(cells => "{cells[0]} {cells[1]}") == expected
   })
 }

@@ -23,7 +23,7 @@ url,timestamp,status,location
 http://a.org/old,2001-02-03,301,/new
 http://a.org/new,2004-02-03,200,
 END
-expect_exit 0 "$PROGRAM" in --on 2005-01-01 -o saved
+expect_exit 0 "$PROGRAM" in --on 2005-01-01 --list -o saved
 expect_text saved 'http://a.org/old,page,http://a.org/new'
 
 expect_exit 2 "$PROGRAM" missing --on 2005-01-01

@@ -1,0 +1,138 @@
+// Puts the whole SVG together: a summary, a legend, and a section of cards for each fate.
+import markup
+import time
+import ./card { Card }
+import ./fans { Rules, Tree }
+import ./fates { Fate, Place }
+import ./labels
+import ./packing { Extent }
+import ./shapes { moved }
+
+const style: Html = embed "style.html"
+const margin = 32
+const min_width = 1240
+const top_height = 176
+const section_heading_height = 54
+
+table section_title(fate: Fate) -> Str {
+  :page     => "Pages"
+  :dead_end => "Dead ends"
+  :endless  => "Loops"
+  :unknown  => "Unknown"
+}
+
+table explanation(fate: Fate) -> Str {
+  :page     => "ending at a page that answered"
+  :dead_end => "ending at a captured error"
+  :endless  => "forwarded forever"
+  :unknown  => "ending where the captures run out, which doesn't mean that the page was gone"
+}
+
+data Section { fate: Fate, count: Int, cards: List<Card> }
+
+pub fn svg(places: [Place], day: time.Date, rules: Rules) -> Text {
+  home = labels.home(places)
+  sections = sections_of(fans.trees(places, rules), places, home else "")
+  width = sheet_width(sections)
+
+  var body: Html = "", y = top_height
+  for section in sections {
+    packed =
+      packing.pack(section.cards.map(one => Extent { width: one.width, height: one.height }), width)
+    body.add(moved(0, y + 38, section_heading(section)))
+    y += section_heading_height
+    for at, corner in packed.corners {
+      body.add(moved(corner.x, y + corner.y, section.cards[at].markup))
+    }
+
+    y += packed.height
+  }
+
+  headline = "Where {addresses(places.size)} ended up on {day}"
+  note = if home is some(site) {
+    "Addresses that begin with / are on {site}"
+  } else {
+    "The file has no captures."
+  }
+
+  (full_width, full_height) = (width + 2 * margin, y + margin)
+  sheet: Html = """
+    <svg xmlns='http://www.w3.org/2000/svg' width='{full_width}' height='{full_height}' viewBox='0 0 {full_width} {full_height}'>
+    <title>{headline}</title>
+    {style}<rect class='paper' width='{full_width}' height='{full_height}'/>
+    <g transform='translate({margin} 0)'>
+    <text class='headline' y='56'>{headline}</text><text class='note' y='82'>{note}</text>
+    {moved(0, 100, shares(sections, places.size, width))}
+    {moved(0, 152, legend(rules))}
+    {body}</g></svg>
+
+    """
+  sheet.xml()
+}
+
+// A fate that no address has gets no section.
+fn sections_of(trees: [Tree], places: [Place], home: Str) -> List<Section> {
+  var sections = Fate.all.map(fate => Section { fate, count: 0, cards: [] })
+  for tree in trees {
+    edit section = sections[Int(tree.fate)]
+    section.count += tree.count()
+    section.cards.push(card.of(tree, tree.nodes.map(node => labels.of(node, places, home))))
+  }
+
+  sections.retain(section => section.count > 0)
+  sections
+}
+
+// Wide enough for every card, and for a great many to make a square and not a ribbon.
+fn sheet_width(sections: [Section]) -> Int {
+  var widest = min_width, area = 0
+  for section in sections {
+    for one in section.cards {
+      widest = max(widest, one.width)
+      area += one.width * one.height
+    }
+  }
+
+  max(widest, area.isqrt())
+}
+
+fn addresses(count: Int) -> Text {
+  "{count.with_commas()} {if count == 1 { "address" } else { "addresses" }}"
+}
+
+fn section_heading(section: Section) -> Html {
+  "<g class='{section.fate.name}'><text class='section'>{section_title(section.fate)}<tspan class='note' dx='12'>{addresses(section.count)}, {explanation(section.fate)}</tspan></text></g>\n"
+}
+
+// A bar that the fates share by their counts.
+fn shares(sections: [Section], total: Int, width: Int) -> Html {
+  var out: Html = "", before = 0
+  for section in sections {
+    x = before * width / total
+    before += section.count
+    out.add(
+      "<rect class='solid {section.fate.name}' x='{x}' width='{before * width / total - x}' height='16'><title>{section_title(section.fate)}: {addresses(section.count)}</title></rect>"
+    )
+  }
+
+  out
+}
+
+fn legend(rules: Rules) -> Html {
+  hop: Html = "<path class='hop' stroke-width='2' d='M0 0H40'/>{moved(40, 0, shapes.arrow(0))}"
+  marked: Html = "<g class='marked'>{hop}</g>"
+  keys: List<(Html, Text)> = [
+    (moved(38, 0, shapes.dot()), "one address"),
+    (moved(44, 0, shapes.fan(7, -1)), "similar addresses, with their count"),
+    (hop, "forwards to"),
+    (marked, "joins captures made {rules.gap_years.with_noun("year", "years")} or more apart"),
+  ]
+
+  var out: Html = "", x = 0
+  for (shape, meaning) in keys {
+    out.add(moved(x, 0, "{shape}<text class='note' x='54' y='5'>{meaning}</text>"))
+    x += 90 + 7 * meaning.size
+  }
+
+  out
+}
