@@ -60,7 +60,7 @@ fn room_for(node: Node, label: Label) -> Int {
 }
 
 fn marker_size(node: Node) -> Int {
-  if node.members.size > 1 { shapes.fan_length } else { 5 }
+  if node.form is :single { 5 } else { shapes.fan_length }
 }
 
 // A line grows with the number of addresses that drain through it.
@@ -92,7 +92,12 @@ fn Artist.branch(self, at: Size, onto: Branch) -> Html {
   (start, inner, finish) =
     (sign * (branch.outer - marker_size(node)), sign * branch.inner, sign * onto.outer)
   middle = (inner + finish) / 2
-  marker = if node.members.size > 1 { shapes.fan(node.members.size, sign) } else { shapes.dot() }
+  marker = match node.form {
+    :single => shapes.dot()
+    :fan => shapes.fan(node.members.size, sign)
+    :chain => shapes.beads(sign)
+  }
+
   """
     <g class='{hop_class(node)}'><title>{@words[at].tooltip}</title><path class='hop' stroke-width='{thickness(node.flow)}' d='M{start} {branch.y}H{inner}C{middle} {branch.y} {middle} {onto.y} {finish} {onto.y}'/>{moved(inner + sign * 4, branch.y, shapes.arrow(90 + sign * 90))}{moved(start, branch.y, marker)}{@label(at, start - sign * 9, sign > 0)}</g>
 

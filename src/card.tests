@@ -20,6 +20,11 @@ test "a card has its count, its fan and its marked hop" {
   expect drawn.count("class='marked'") == 1 and drawn.contains(">8 years apart<")
 }
 
+test "a chain is drawn as beads" {
+  drawn = card_of([redirect("/x/2", "2009-01-01", "/x/1"), redirect("/x/1", "2009-01-01", "/")])
+  expect drawn.contains(">2 × /x/* in a chain<") and drawn.contains(shapes.beads(-1).text())
+}
+
 test "a loop is a closed ring, whose hops can be marked" {
   expect card_of([redirect("/a", "2001-01-01", "/a")])
     .contains("d='M-46 0A46 46 0 0 1 46 0A46 46 0 0 1 -46 0'")

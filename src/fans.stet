@@ -6,7 +6,8 @@ import ./likeness { Likeness }
 pub type FanSize = Int where it >= 2
 pub type GapYears = Int where it >= 1
 
-// A fan has at least `fan_size` addresses. A hop is marked if it spans at least `gap_years`.
+// A fan or a chain has at least `fan_size` addresses. A hop is marked if it spans at least
+// `gap_years`.
 pub data Rules { fan_size: FanSize, gap_years: GapYears }
 
 // An address with this many upstream is what the reader came to see, so it keeps its name.
@@ -15,8 +16,13 @@ const hub_size = 10
 // Looser kinds of likeness are only used while more than this many are left unfolded in one place.
 const crowd_size = 8
 
-// One address, or a fan of them. Each forwards to an address of the node that this one feeds.
+pub type Form =
+  | single
+  | fan    // Each member forwards to an address of the node that this one feeds.
+  | chain  // Only the first member does. The others each forward to the member before them.
+
 pub data Node {
+  form: Form,
   members: List<Size>,
   is_marked: Bool,
   flow: Int,                 // Its members and all that are upstream of them.
@@ -50,10 +56,16 @@ fn Folder.tree(self, outlets: [Unit]) -> Tree {
   var nodes = List.filled_by(outlet_size, i => @node(outlets.map(outlet => outlet[i])))
   var at = 0
   while at < nodes.size {
-    var incoming = nodes[at].members.flat_map(member => @forest.feeders[member])
-    incoming.sort()
+    members = nodes[at].members
+    open_ends = if nodes[at].form is :chain { members.last_items(1) } else { members[..] }
+    incoming = open_ends.flat_map(member => @forest.feeders[member]).sorted()
     var feeders = @fold(incoming.map(address => Unit.filled(1, address)))
-      .map(units => @node(units.map(unit => unit[0])))
+      .map(units => if units is [only] and @chain(only[0]) is some(chain) {
+        chain
+      } else {
+        @node(units.map(unit => unit[0]))
+      })
+
     feeders.sort_by(node => -node.flow)
     nodes[at].feeders = List.filled_by(feeders.size, i => nodes.size + i)
     nodes.append(feeders)
@@ -65,7 +77,27 @@ fn Folder.tree(self, outlets: [Unit]) -> Tree {
 
 fn Folder.node(self, take members: List<Size>) -> Node {
   flow = members.sum(member => @forest.upstream[member] + 1)
-  Node { is_marked: @is_marked(members[0]), flow, members }
+  Node {
+    form: if members.size == 1 { :single } else { :fan },
+    is_marked: @is_marked(members[0]),
+    flow,
+    members,
+  }
+}
+
+// Folds similar addresses that reach `first` in single file, such as the pages of a crawler trap.
+fn Folder.chain(self, first: Size) -> Node? {
+  flow = @forest.upstream[first] + 1
+  if flow < @rules.fan_size { return none }
+
+  key = @key(first, :same_folder)
+  var members: List<Size> = [first]
+  while @forest.feeders[members[members.size - 1]] is [only] and @key(only, :same_folder) == key {
+    members.push(only)
+  }
+
+  if members.size < @rules.fan_size { return none }
+  Node { form: :chain, is_marked: @is_marked(first), flow, members }
 }
 
 fn Folder.is_marked(self, at: Size) -> Bool {

@@ -54,6 +54,23 @@ test "only a crowd is folded by a looser likeness" {
   expect outline(crowd[..8])[0].count("/index 1") == 8
 }
 
+fn trap(length: Int) -> List<Capture> {
+  List.filled_by(length, i => redirect("/month/{i + 1}", day, "/month/{i}"))
+}
+
+test "similar addresses in single file are folded into a chain" {
+  expect outline(trap(30) + [redirect("/in", day, "/month/30")])
+    == ["/month/0 1, /month/* 30, /in 1"]
+  expect outline(trap(2)) == ["/month/0 1, /month/1 1, /month/2 1"]
+}
+
+test "a chain stops at a side branch and at a marked hop" {
+  expect outline(trap(7) + [redirect("/in", day, "/month/3")])
+    == ["/month/0 1, /month/* 3, /month/* 4, /in 1"]
+  expect outline(trap(3) + [redirect("/month/4", "2001-01-01", "/month/3")])
+    == ["/month/0 1, /month/* 3, /month/4 1!"]
+}
+
 fn check_trees(places: [Place], rules: Rules) {
   var drawn = List<Size>()
   for tree in trees(places, rules) {
@@ -64,12 +81,20 @@ fn check_trees(places: [Place], rules: Rules) {
       fed = tree.nodes.find_where(other => other.feeders.has(at))
       expect (fed is none) == (at < tree.outlet_size)
       onward = tree.nodes[fed else ((at + 1) % tree.outlet_size)]
-      for member in node.members {
+      for i, member in node.members {
         place = places[member]
         expect place.fate == tree.fate
         expect node.is_marked == ((place.years_apart else 0) >= rules.gap_years)
         expect (place.entry.next is none) == (at == 0 and tree.fate != :endless)
-        if place.entry.next is some(target) { expect onward.members.has(target) }
+        if place.entry.next is some(target) {
+          if node.form is :chain and i > 0 {
+            expect target == node.members[i - 1]
+          } else if onward.form is :chain {
+            expect target == onward.members.last()
+          } else {
+            expect onward.members.has(target)
+          }
+        }
       }
     }
   }

@@ -23,7 +23,11 @@ pub fn of(node: Node, places: [Place], home: Str) -> Label {
   pattern = likeness.pattern(members.map(place => place.entry.address))
   name = shortened(if pattern.starts_with("{home}/") { pattern[home.size..] } else { pattern })
   Label {
-    name: if members.size == 1 { name } else { "{members.size.with_commas()} × {name}" },
+    name: match node.form {
+      :single => name
+      :fan => "{members.size.with_commas()} × {name}"
+      :chain => "{members.size.with_commas()} × {name} in a chain"
+    },
     detail: detail(members),
     gap: if node.is_marked { gap(members) } else { "" },
     tooltip: tooltip(members, places),

@@ -124,6 +124,7 @@ fn legend(rules: Rules) -> Html {
   keys: List<(Html, Text)> = [
     (moved(38, 0, shapes.dot()), "one address"),
     (moved(44, 0, shapes.fan(7, -1)), "similar addresses, with their count"),
+    (moved(40, 0, shapes.beads(-1)), "a chain of similar addresses"),
     (hop, "forwards to"),
     (marked, "joins captures made {rules.gap_years.with_noun("year", "years")} or more apart"),
   ]

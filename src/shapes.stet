@@ -41,6 +41,11 @@ pub fn fan(count: Int, sign: Int) -> Html {
   "<path class='leaf' d='M0 0L{points.join("L")}z'/><path class='ribs' d='M0 0L{points.join("M0 0L")}'/>"
 }
 
+// Lies like a fan, and is as long.
+pub fn beads(sign: Int) -> Html {
+  "<path class='ribs' d='M0 0H{sign * fan_length}'/>{List.filled_by(3, i => moved(sign * 14 * i, 0, dot()))}"
+}
+
 // Points to the right when `degrees` is 0, and turns clockwise.
 pub fn arrow(degrees: Int) -> Html {
   "<path class='solid' d='M-5-5.5 6 0-5 5.5-3 0z' transform='rotate({degrees})'/>"
