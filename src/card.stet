@@ -64,7 +64,14 @@ fn marker_size(node: Node) -> Int {
 }
 
 // A line grows with the number of addresses that drain through it.
-fn thickness(flow: Int) -> Text { min(1.4 + 0.7 * F64(flow).ln(), 6.0).to_fixed(1) }
+fn thickness(flow: Int) -> F64 { min(1.4 + 0.7 * F64(flow).ln(), 6.0) }
+
+// Draws `path` for this flow, with an arrow that points inward from the inner end of `branch`.
+fn stream(path: Str, flow: Int, branch: Branch) -> Html {
+  (width, sign) = (thickness(flow), branch.side.sign)
+  arrow = moved(sign * (branch.inner + 4), branch.y, shapes.arrow(90 + sign * 90, width))
+  "<path class='hop' stroke-width='{width.to_fixed(1)}' d='{path}'/>{arrow}"
+}
 
 fn hop_class(node: Node) -> Str {
   if node.is_marked { "marked" } else { "plain" }
@@ -98,26 +105,31 @@ fn Artist.branch(self, at: Size, onto: Branch) -> Html {
     :chain => shapes.beads(sign)
   }
 
-  """
-    <g class='{hop_class(node)}'><title>{@words[at].tooltip}</title><path class='hop' stroke-width='{thickness(node.flow)}' d='M{start} {branch.y}H{inner}C{middle} {branch.y} {middle} {onto.y} {finish} {onto.y}'/>{moved(inner + sign * 4, branch.y, shapes.arrow(90 + sign * 90))}{moved(start, branch.y, marker)}{@label(at, start - sign * 9, sign > 0)}</g>
+  line = stream(
+    "M{start} {branch.y}H{inner}C{middle} {branch.y} {middle} {onto.y} {finish} {onto.y}",
+    node.flow,
+    branch,
+  )
+  label = @label(at, start - sign * 9, ends_there: sign > 0, spread: 5)
+  "<g class='{hop_class(node)}'>{@tooltip(at)}{line}{moved(start, branch.y, marker)}{label}</g>\n"
+}
 
+fn Artist.tooltip(self, at: Size) -> Html { "<title>{@words[at].tooltip}</title>" }
+
+// `spread` moves the label's two lines apart, to let a hop run between them.
+fn Artist.label(self, at: Size, x: Int, ends_there: Bool, spread: Int) -> Html {
+  (label, y) = (@words[at], @plan.branches[at].y)
+  gap: Html = if label.gap.is_empty() { "" } else { " · <tspan class='gap'>{label.gap}</tspan>" }
+  is_bold = at < @tree.outlet_size or @tree.nodes[at].form is not :single
+  """
+    <g text-anchor='{if ends_there { "end" } else { "start" }}'>
+    <text class='name' font-weight='{if is_bold { "bold" } else { "normal" }}' x='{x}' y='{y - 2 - spread}'>{label.name}</text>
+    <text class='detail' x='{x}' y='{y + 10 + spread}'>{label.detail}{gap}</text></g>
     """
 }
 
-fn Artist.label(self, at: Size, x: Int, ends_there: Bool) -> Html {
-  (label, y) = (@words[at], @plan.branches[at].y)
-  gap: Html = if label.gap.is_empty() { "" } else { " · <tspan class='gap'>{label.gap}</tspan>" }
-  weight = if at < @tree.outlet_size or @tree.nodes[at].members.size > 1 {
-    "bold"
-  } else {
-    "normal"
-  }
-
-  "<g text-anchor='{if ends_there { "end" } else { "start" }}'><text class='name' font-weight='{weight}' x='{x}' y='{y - 7}'>{label.name}</text><text class='detail' x='{x}' y='{y + 15}'>{label.detail}{gap}</text></g>"
-}
-
 fn Artist.end(self) -> Html {
-  "<g><title>{@words[0].tooltip}</title>{halo(@tree.nodes[0], 14)}{shapes.symbol(@tree.fate)}</g>"
+  "<g>{@tooltip(0)}{halo(@tree.nodes[0], 14)}{shapes.symbol(@tree.fate)}</g>"
 }
 
 // Ripples show that an end, or a loop's member, stands for several addresses.
@@ -134,11 +146,11 @@ fn Artist.angle(self, at: Size, ring: Ring) -> F64 {
 }
 
 fn point_on(ring: Ring, angle: F64) -> (Int, Int) {
-  (pixels(-F64(ring.half_width) * angle.sin()), pixels(F64(ring.half_height) * angle.cos()))
+  (rounded(-F64(ring.half_width) * angle.sin()), rounded(F64(ring.half_height) * angle.cos()))
 }
 
-fn pixels(length: F64) -> Int {
-  length.round().to_int() else panic("a point on a ring is finite")
+fn rounded(value: F64) -> Int {
+  value.round().to_int() else panic("a ring's geometry is finite")
 }
 
 // The hop is drawn as two arcs, since one arc can't go all the way around.
@@ -148,9 +160,11 @@ fn Artist.ring_hop(self, at: Size, ring: Ring) -> Html {
   halfway = (from + to) / 2.0
   ((x0, y0), (x1, y1), (x2, y2)) =
     (point_on(ring, from), point_on(ring, halfway), point_on(ring, to))
-  heading_to = (-F64(ring.half_height) * halfway.sin()).atan2(-F64(ring.half_width) * halfway.cos())
+  direction = (-F64(ring.half_height) * halfway.sin()).atan2(-F64(ring.half_width) * halfway.cos())
+  arrow = moved(x1, y1, shapes.arrow(rounded(direction * 180.0 / pi), 3.0))
   arc = "A{ring.half_width} {ring.half_height} 0 0 1"
-  "<g class='{hop_class(@tree.nodes[at])}'><path class='hop' stroke-width='3' d='M{x0} {y0}{arc} {x1} {y1}{arc} {x2} {y2}'/>{moved(x1, y1, shapes.arrow(pixels(heading_to * 180.0 / pi)))}</g>\n"
+  line: Html = "<path class='hop' stroke-width='3' d='M{x0} {y0}{arc} {x1} {y1}{arc} {x2} {y2}'/>"
+  "<g class='{hop_class(@tree.nodes[at])}'>{line}{arrow}</g>\n"
 }
 
 // Its feeders gather on a stem, which runs under its name to the ring.
@@ -158,12 +172,15 @@ fn Artist.ring_member(self, at: Size, ring: Ring) -> Html {
   (node, branch) = (@tree.nodes[at], @plan.branches[at])
   sign = branch.side.sign
   (x, _) = point_on(ring, @angle(at, ring))
-  stem: Html = if node.feeders.is_empty() {
-    "<path class='ribs' d='M{sign * (branch.inner + 4)} {branch.y}H{x}'/>"
+  is_fed = not node.feeders.is_empty()
+  stem: Html = if is_fed {
+    stream("M{sign * branch.outer} {branch.y}H{x}", node.flow - node.members.size, branch)
   } else {
-    "<path class='hop' stroke-width='{thickness(node.flow - node.members.size)}' d='M{sign * branch.outer} {branch.y}H{x}'/>{moved(sign * branch.inner, branch.y, shapes.arrow(90 + sign * 90))}"
+    "<path class='ribs' d='M{sign * (branch.inner + 8)} {branch.y}H{x}'/>"
   }
 
-  marker: Html = "{halo(node, 5)}<circle class='solid' r='6'/>"
-  "<g><title>{@words[at].tooltip}</title>{stem}{moved(x, branch.y, marker)}{@label(at, sign * (branch.inner + 10), sign < 0)}</g>\n"
+  marker = moved(x, branch.y, "{halo(node, 5)}<circle class='solid' r='6'/>")
+  label =
+    @label(at, sign * (branch.inner + 14), ends_there: sign < 0, spread: if is_fed { 5 } else { 0 })
+  "<g>{@tooltip(at)}{stem}{marker}{label}</g>\n"
 }

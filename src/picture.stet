@@ -119,7 +119,7 @@ fn shares(sections: [Section], total: Int, width: Int) -> Html {
 }
 
 fn legend(rules: Rules) -> Html {
-  hop: Html = "<path class='hop' stroke-width='2' d='M0 0H40'/>{moved(40, 0, shapes.arrow(0))}"
+  hop: Html = "<path class='hop' stroke-width='2' d='M0 0H40'/>{moved(40, 0, shapes.arrow(0, 2.0))}"
   marked: Html = "<g class='marked'>{hop}</g>"
   keys: List<(Html, Text)> = [
     (moved(38, 0, shapes.dot()), "one address"),

@@ -47,6 +47,7 @@ pub fn beads(sign: Int) -> Html {
 }
 
 // Points to the right when `degrees` is 0, and turns clockwise.
-pub fn arrow(degrees: Int) -> Html {
-  "<path class='solid' d='M-5-5.5 6 0-5 5.5-3 0z' transform='rotate({degrees})'/>"
+pub fn arrow(degrees: Int, line_width: F64) -> Html {
+  scale = (0.75 + line_width / 8.0).to_fixed(2)
+  "<path class='solid' d='M-5-5.5 6 0-5 5.5-3 0z' transform='rotate({degrees}) scale({scale})'/>"
 }
