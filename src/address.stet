@@ -6,8 +6,13 @@ import url
 
 const needs_escape = ascii_set_where(c => c <= ' ' or c == 0x7f or c is '"' | '<' | '>' | '\\')
 
-// Reads a whole address. Returns none if it isn't one, as when it has no scheme.
-pub fn parse(text: Str) -> Text? { resolve("", text) }
+// Reads the address of a capture, which needs a scheme and a host. Without that test, a.org:80/x
+// would pass as an address whose scheme is a.org.
+pub fn parse(text: Str) -> Text? {
+  whole = try resolve("", text)
+  if (try Url.raw_parts(whole)).host is none { return none }
+  whole
+}
 
 // Reads a redirect's location, which may be relative to the address `base`.
 pub fn resolve(base: Str, location: Str) -> Text? {

@@ -20,18 +20,18 @@ test "what a server can tell apart is kept" {
     "http://a.org/x?b=2&a=1",
     "http://a.org/x?",
     "http://ann@[::1]:8080/x",
-    "mailto:ann@a.org",
   )
   expect parse(spelling) == spelling
 }
 
 expect parse("https://a.org:443/my café") == "https://a.org/my%20caf%C3%A9"
-expect parse(each("", "a.org/x", "/x", "http://", "http://a.org:port/")) is none
+expect parse(each("", "a.org/x", "a.org:80/x", "/x", "http://", "http://a.org:port/")) is none
 
 test "a location is relative to the address that gave it" {
   base = "http://a.org/news/old?id=1"
   expect resolve(base, "new") == "http://a.org/news/new"
   expect resolve(base, "../x#top") == "http://a.org/x"
+  expect resolve(base, "mailto:ann@a.org") == "mailto:ann@a.org"
   expect resolve(base, "?id=2") == "http://a.org/news/old?id=2"
   expect resolve(base, "//B.org") == "http://b.org/"
   expect resolve(base, "https://b.org/y") == "https://b.org/y"
@@ -40,6 +40,6 @@ test "a location is relative to the address that gave it" {
 test "an address is printable ASCII, and reads back as itself" (location: Text) {
   if resolve("http://a.org/b/c", location) is some(address) {
     expect address.bytes.all(byte => ' ' < byte < 0x7f)
-    expect parse(address) == address
+    expect resolve("", address) == address
   }
 }
