@@ -13,3 +13,17 @@
 4. Every address is drawn once, so the counts across all the trees equal the number of distinct addresses.
 5. A hop between captures made years apart is always marked, even inside a fan, and no other hop is.
 6. A row that can't be read is reported, and never skipped or guessed at.
+
+## Other rules
+- Two spellings are one address if they differ only in the case of the scheme or host, a default port, a fragment, `.` and `..` segments, or a missing `/` after the host. `http` and `https`, `www.`, a trailing slash and percent escapes all make different addresses.
+- Spaces, quotes, angle brackets, backslashes and non-ASCII characters in an address are percent-encoded, and shown that way.
+- A location counts only on a 3xx row other than 304. A location of `-` is empty.
+- The first bad row stops the run, even if it's dated after the chosen day. A status outside 200 to 599 is bad.
+- A hop to an address with no capture by that day is never marked.
+- Addresses are similar if they're on one site and have the same folder and file type, or the same path and a query, whatever their numbers. While more than 8 are left unfolded in one place, those in the same top folder are folded too, and then those on the same site.
+- The addresses in a fan share their fate, status and mark. An address that 10 or more others drain through is never put in a fan.
+- Similar ends, and similar loops, are folded into one tree. A branch that points at a fan forwards to one of its addresses, and its tooltip and `--list` say which.
+- Similar addresses that forward to each other in single file are folded into a chain, unless they're in a loop.
+- A label longer than 56 characters loses its middle, and a tooltip lists at most 20 addresses.
+- For an address that drains into a loop, `ends_at` in the list is one member of that loop, and the same one for all of them.
+- `-o` refuses to overwrite the file of captures that the command names.
