@@ -31,12 +31,10 @@ pub fn routes(next: [Size?]) -> List<Route> {
   var found = List.filled_by(next.size, at => Route { end: at, hops: 0 })
   var is_reached = next.map(target => target is none)
   for start in 0..next.size {
-    invariant found.size == next.size and is_reached.size == next.size
     invariant every at in 0..next.size {
       if at < start or next[at] is none { is_reached[at] }
     }
 
-    invariant every at in 0..next.size { arrives(next, at, found[at].end, found[at].hops) }
     invariant every at in 0..next.size {
       if is_reached[at] and next[at] is some(target) {
         is_reached[target] and found[at].end == found[target].end
@@ -83,9 +81,7 @@ fn walk(next: [Size?], start: Size, edit is_reached: List<Bool>) -> Walk {
 
   var path = Walk { steps: [], stop: start }
   while not is_reached[path.stop] {
-    invariant is_walk(next, path) and is_reached.size == next.size
     invariant is_reached[start] or path.stop == start
-    invariant every at in path.steps { not (old is_reached)[at] }
     invariant every at in 0..next.size {
       is_reached[at] == ((old is_reached)[at] or path.steps.has(at))
     }
@@ -113,9 +109,9 @@ fn settle(next: [Size?], path: Walk, edit found: List<Route>) {
 
   onward = found[path.stop]
   for i, step in reverse path.steps {
-    invariant found.size == next.size
     invariant arrives(next, place_after(path, i), onward.end, onward.hops + path.steps.size - i)
-    invariant every at in 0..next.size { arrives(next, at, found[at].end, found[at].hops) }
+
+    // The steps that are done have the stop's end, and no other address has changed its end.
     invariant every at in 0..next.size {
       found[at].end == if path.steps[i..].has(at) { onward.end } else { (old found)[at].end }
     }

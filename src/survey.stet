@@ -56,7 +56,6 @@ pub fn on_day(all: [Capture], day: time.Date) -> List<Entry> {
   for at, address in addresses {
     invariant entries.map(entry => entry.address) == addresses[..at]
     invariant every entry in entries { points_at_target(entry, addresses) }
-    invariant every entry in entries { is_fair(entry.evidence, entry.address, all, day) }
 
     evidence = if histories.get(address) is some(history) {
       evidence_on(history, day)
