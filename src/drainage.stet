@@ -5,7 +5,7 @@
 pub data Route { end: Size, hops: Int }
 
 // Whether following exactly `hops` redirects from `from` arrives at `end`.
-spec fn arrives(next: [Size?], from: Int, end: Int, hops: Int) -> Bool {
+pub spec fn arrives(next: [Size?], from: Int, end: Int, hops: Int) -> Bool {
   if hops <= 0 { return hops == 0 and from == end }
   0 <= from < next.size and next[from] is some(target) and arrives(next, target, end, hops - 1)
 }

@@ -28,6 +28,20 @@ fn fate_at(end: Entry) -> Fate {
 
 // Returns a place for each distinct address, in alphabetical order.
 pub fn on_day(all: [Capture], day: time.Date) -> List<Place> {
+  claim result.map(place => place.entry) == survey.on_day(all, day)
+
+  // The redirects really lead to each end, and the fate is a loop just when that end forwards too.
+  claim every at, place in result {
+    any hops: Int {
+      drainage.arrives(result.map(other => other.entry.next), at, place.end, hops)
+    }
+  }
+
+  claim every place in result {
+    place.end < result.size
+      and (place.fate is :endless) == (result[place.end].entry.next is not none)
+  }
+
   // An address that has no capture by that day is unknown.
   claim every place in result {
     if not all.any(
