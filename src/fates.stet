@@ -59,6 +59,19 @@ pub fn on_day(all: [Capture], day: time.Date) -> List<Place> {
       }
   }
 
+  // An end that doesn't forward is judged by its status alone. The numbers are written out here,
+  // so that a slip in `is_redirect` can't change the claim too.
+  claim every place in result {
+    place.end < result.size
+      and if result[place.end].entry.next is none {
+        place.fate == match result[place.end].entry.evidence {
+          :captured(Capture { status: 200..=299 | 304, .. }) => Fate.page
+          :captured(Capture { status: 400..=599, .. }) => Fate.dead_end
+          else => Fate.unknown
+        }
+      }
+  }
+
   // An address shares the fate of its target, or else it's its own end, and isn't in a loop.
   claim every at, place in result {
     if place.entry.next is some(target) {
