@@ -23,6 +23,11 @@ spec fn is_fair(evidence: Evidence, address: Text, all: [Capture], day: time.Dat
   }
 }
 
+// Whether `chosen` is the last of the rows that were made at its instant.
+spec fn wins_tie(chosen: Capture, history: [Capture]) -> Bool {
+  history.find_last_where(other => other.made == chosen.made) is some(at) and history[at] == chosen
+}
+
 spec fn points_at_target(entry: Entry, addresses: [Text]) -> Bool {
   if entry.evidence is :captured(capture) and capture.target is some(target) {
     entry.next is some(at) and at < addresses.size and addresses[at] == target
@@ -49,6 +54,11 @@ pub fn on_day(all: [Capture], day: time.Date) -> List<Entry> {
   claim every entry in result { is_fair(entry.evidence, entry.address, all, day) }
   claim every entry in result { points_at_target(entry, result.map(other => other.address)) }
   claim lists_each_once(result.map(entry => entry.address), all)
+  claim every entry in result {
+    if entry.evidence is :captured(chosen) {
+      wins_tie(chosen, all.filter(capture => capture.address == entry.address))
+    }
+  }
 
   histories = all.group_by(capture => capture.address)
   addresses = distinct_addresses(all)
@@ -111,6 +121,7 @@ fn distinct_addresses(all: [Capture]) -> List<Text> {
 fn evidence_on(history: [Capture], day: time.Date) -> Evidence {
   claim (result is :never_captured) == history.is_empty()
   claim (result is :captured(_)) == history.any(capture => time.date(capture.made) <= day)
+  claim if result is :captured(chosen) { wins_tie(chosen, history) }
   claim if result is :captured(chosen) {
     history.has(chosen) and time.date(chosen.made) <= day and every other in history {
       if time.date(other.made) <= day { other.made <= chosen.made }
@@ -119,6 +130,15 @@ fn evidence_on(history: [Capture], day: time.Date) -> Evidence {
 
   var latest: Size? = none
   for at, capture in history {
+    invariant if latest is some(best) { best < at and time.date(history[best].made) <= day }
+    invariant every row in 0..at {
+      if time.date(history[row].made) <= day {
+        latest is some(best)
+          and history[row].made <= history[best].made
+          and (row <= best or history[row].made != history[best].made)
+      }
+    }
+
     if time.date(capture.made) > day { continue }
     if latest is some(best) and history[best].made > capture.made { continue }
     latest = at
