@@ -81,6 +81,16 @@ pub fn on_day(all: [Capture], day: time.Date) -> List<Place> {
     }
   }
 
+  // A gap is between the address's own capture and the one that its target uses.
+  claim every place in result {
+    if place.entry.next is some(target) {
+      target < result.size
+        and gaps.is_gap(place.years_apart, place.entry.evidence, result[target].entry.evidence)
+    } else {
+      place.years_apart is none
+    }
+  }
+
   entries = survey.on_day(all, day)
   routes = drainage.routes(entries.map(entry => entry.next))
   List.filled_by(entries.size, at => {

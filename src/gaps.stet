@@ -1,6 +1,6 @@
 // Measures how far apart the two captures that a hop joins were made.
 import time
-import ./survey { Entry }
+import ./survey { Entry, Evidence }
 
 // Whole calendar years, as in an age. The order doesn't matter, since a redirect may be older or
 // newer than the capture of its target.
@@ -14,6 +14,17 @@ spec fn age(born: time.Date, today: time.Date) -> Int {
   is_before_birthday =
     today.month < born.month or (today.month == born.month and today.day < born.day)
   today.year - born.year - if is_before_birthday { 1 } else { 0 }
+}
+
+// Whether `years` is the gap between the captures of a hop's two ends. There's none unless both
+// have a capture.
+pub spec fn is_gap(years: Int?, source: Evidence, target: Evidence) -> Bool {
+  if source is :captured(first) and target is :captured(second) {
+    (a, b) = (time.date(first.made), time.date(second.made))
+    years is some(gap) and gap == if a <= b { age(a, b) } else { age(b, a) }
+  } else {
+    years is none
+  }
 }
 
 // The years between the captures at the two ends of the hop that leaves `from`. Returns none if
