@@ -36,6 +36,7 @@ pub fn Tree.count(self) -> Int { @nodes.sum(node => node.members.size) }
 
 // Returns the trees, with the largest first.
 pub fn trees(places: [Place], rules: Rules) -> List<Tree> {
+  proved require fates.is_drained(places)
   claim result.sum(tree => tree.nodes.sum(node => node.members.size)) == places.size
 
   folder = Folder { places, rules, forest: forest.of(places) }

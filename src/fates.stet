@@ -26,9 +26,32 @@ fn fate_at(end: Entry) -> Fate {
   if capture.status >= 400 { :dead_end } else { :page }
 }
 
+// What the trees rely on: each address reaches its end, and shares its target's end and fate.
+pub spec fn is_drained(places: [Place]) -> Bool {
+  shares_ends(places) and every at, place in places {
+    any hops: Int {
+      drainage.arrives(places.map(other => other.entry.next), at, place.end, hops)
+    }
+  }
+}
+
+pub spec fn shares_ends(places: [Place]) -> Bool {
+  every at, place in places {
+    place.end < places.size
+      and if place.entry.next is some(target) {
+        target < places.size
+          and place.end == places[target].end
+          and place.fate == places[target].fate
+      } else {
+        place.end == at
+      }
+  }
+}
+
 // Returns a place for each distinct address, in alphabetical order.
 pub fn on_day(all: [Capture], day: time.Date) -> List<Place> {
   claim result.map(place => place.entry) == survey.on_day(all, day)
+  claim is_drained(result)
 
   // The redirects really lead to each end, and the fate is a loop just when that end forwards too.
   claim every at, place in result {

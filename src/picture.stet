@@ -31,6 +31,8 @@ table explanation(fate: Fate) -> Str {
 data Section { fate: Fate, count: Int, cards: List<Card> }
 
 pub fn svg(places: [Place], day: time.Date, rules: Rules) -> Text {
+  proved require fates.is_drained(places)
+
   home = labels.home(places)
   sections = sections_of(fans.trees(places, rules), places, home else "")
   width = sheet_width(sections)
