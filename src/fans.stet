@@ -1,6 +1,9 @@
 // Folds similar addresses into counted fans, which gives the trees that the picture shows.
+part proofs/fans
+
+import ./drainage
 import ./fates { Fate, Place }
-import ./forest { Forest }
+import ./forest { Forest, times_in }
 import ./likeness { Likeness }
 
 pub type FanSize = Int where it >= 2
@@ -34,15 +37,43 @@ pub data Tree { fate: Fate, outlet_size: Size, nodes: List<Node> }
 
 pub fn Tree.count(self) -> Int { @nodes.sum(node => node.members.size) }
 
+spec fn times_in_nodes(nodes: [Node], address: Size) -> Int {
+  nodes.sum(node => node.members.count_of(address))
+}
+
+spec fn times_in_trees(all: [Tree], address: Size) -> Int {
+  all.sum(tree => times_in_nodes(tree.nodes, address))
+}
+
+// The members that its feeders forward to.
+spec fn Node.entrances(self) -> [Size] {
+  if @form is :chain { @members[max(0, @members.size - 1)..] } else { @members }
+}
+
 // Returns the trees, with the largest first.
 pub fn trees(places: [Place], rules: Rules) -> List<Tree> {
   proved require fates.is_drained(places)
+
+  // Every address is in the trees exactly once, and nothing else is. So their counts add up.
+  claim every address: Size {
+    times_in_trees(result, address) == Int(address < places.size)
+  }
+
   claim result.sum(tree => tree.nodes.sum(node => node.members.size)) == places.size
 
   folder = Folder { places, rules, forest: forest.of(places) }
-  var all = folder.fold(folder.forest.outlets).map(outlets => folder.tree(outlets))
+  groups = folder.fold(folder.forest.outlets)
+  var all = groups.map(outlets => folder.tree(outlets))
+  proof each_is_drawn_once(folder, groups, all)
+  spec unsorted = all
   all.sort_by(tree => -tree.count())
-  if all.sum(tree => tree.count()) != places.size { panic("the trees' counts don't add up") }
+  prove every address: Size {
+    times_in_trees(all, address) == times_in_trees(unsorted, address)
+  } by {
+    permutation_sum(all, unsorted, tree => times_in_nodes(tree.nodes, address))
+  }
+
+  proof counts_add_up(all, places.size)
   all
 }
 
@@ -51,29 +82,141 @@ type Unit = List<Size>
 
 type Folder { places: [Place], rules: Rules, forest: Forest }
 
+// Whether the tree has its outlets, and has each other address as often as the one that it feeds.
+spec fn Folder.is_grown_from(self, outlets: [Unit], tree: Tree) -> Bool {
+  every address: Size {
+    times_in_nodes(tree.nodes, address)
+      == times_in(outlets, address)
+        + if @fed_by(address) is some(target) { times_in_nodes(tree.nodes, target) } else { 0 }
+  }
+}
+
 // Builds one tree from outlets that were folded together. It works outward without recursion.
 fn Folder.tree(self, outlets: [Unit]) -> Tree {
-  outlet_size = outlets[0].size
-  var nodes = List.filled_by(outlet_size, i => @node(outlets.map(outlet => outlet[i])))
+  proved require @forest.has_each_feeder_once(@places), @is_alike(outlets)
+  claim @is_grown_from(outlets, result)
+
+  var nodes = @outlet_nodes(outlets)
+  outlet_size = nodes.size
   var at = 0
   while at < nodes.size {
-    members = nodes[at].members
-    open_ends = if nodes[at].form is :chain { members.last_items(1) } else { members[..] }
-    incoming = open_ends.flat_map(member => @forest.feeders[member]).sorted()
-    var feeders = @fold(incoming.map(address => Unit.filled(1, address)))
-      .map(units => if units is [only] and @chain(only[0]) is some(chain) {
-        chain
-      } else {
-        @node(units.map(unit => unit[0]))
-      })
+    invariant 0 <= at <= nodes.size
+    invariant every address: Size {
+      times_in_nodes(nodes, address)
+        == times_in(outlets, address)
+          + if @fed_by(address) is some(target) {
+            times_in_nodes(nodes, target) - times_as_entrance(nodes[at..], target)
+          } else {
+            0
+          }
+    }
 
-    feeders.sort_by(node => -node.flow)
+    spec before = nodes
+    feeders = @feeder_nodes(nodes[at])
     nodes[at].feeders = List.filled_by(feeders.size, i => nodes.size + i)
+    proof growing_adds(before, at, nodes[at], feeders)
     nodes.append(feeders)
     at += 1
   }
 
   Tree { fate: @places[outlets[0][0]].fate, outlet_size, nodes }
+}
+
+// Loops that are folded together have a node for their first members, one for their second, and so
+// on.
+fn Folder.outlet_nodes(self, outlets: [Unit]) -> List<Node> {
+  proved require @is_alike(outlets)
+  claim every address: Size {
+    times_in_nodes(result, address) == times_in(outlets, address)
+  }
+
+  claim every address: Size {
+    times_as_entrance(result, address) == times_in_nodes(result, address)
+  }
+
+  nodes = List.filled_by(outlets[0].size, i => @node(outlets.map(outlet => outlet[i])))
+  prove every address: Size { times_in_nodes(nodes, address) == times_in(outlets, address) } by {
+    columns_have_the_rows(outlets, nodes, address)
+  }
+
+  nodes
+}
+
+// The nodes that feed `node`, with the largest flow first.
+fn Folder.feeder_nodes(self, node: Node) -> List<Node> {
+  proved require @forest.has_each_feeder_once(@places)
+  claim every address: Size {
+    times_in_nodes(result, address)
+      == if @fed_by(address) is some(target) {
+        node.entrances().count_of(target)
+          + times_in_nodes(result, target)
+          - times_as_entrance(result, target)
+      } else {
+        0
+      }
+  }
+
+  units = @incoming(node)
+  groups = @fold(units)
+  var feeders = groups.map(group => @feeder_node(group))
+  prove every address: Size {
+    times_in_nodes(feeders, address)
+      == times_in_groups(groups, address) + @times_inside_chains(feeders, address)
+  } by {
+    nodes_have_the_groups(self, groups, feeders, address)
+  }
+
+  spec unsorted = feeders
+  feeders.sort_by(feeder => -feeder.flow)
+  proof order_is_ignored(feeders, unsorted)
+  feeders
+}
+
+// The addresses that forward into `node`, each as a unit.
+fn Folder.incoming(self, node: Node) -> List<Unit> {
+  proved require @forest.has_each_feeder_once(@places)
+  claim every unit in result { unit.size == 1 }
+  claim every address: Size {
+    times_in(result, address)
+      == if @fed_by(address) is some(target) { node.entrances().count_of(target) } else { 0 }
+  }
+
+  open_ends = if node.form is :chain { node.members.last_items(1) } else { node.members[..] }
+  prove open_ends == node.entrances()
+  var addresses = open_ends.flat_map(member => @forest.feeders[member])
+  prove every address: Size {
+    addresses.count_of(address)
+      == if @fed_by(address) is some(target) { open_ends.count_of(target) } else { 0 }
+  } by {
+    gathered_feeders(self, open_ends, address)
+  }
+
+  spec unsorted = addresses
+  addresses.sort()
+  units = addresses.map(address => Unit.filled(1, address))
+  prove every address: Size { times_in(units, address) == unsorted.count_of(address) } by {
+    permutation_count_of(addresses, unsorted, address)
+    singles_have_the_addresses(units, addresses, address)
+  }
+
+  units
+}
+
+fn Folder.feeder_node(self, units: [Unit]) -> Node {
+  proved require @forest.has_each_feeder_once(@places), every unit in units { unit.size == 1 }
+  claim @starts_from(result, units)
+
+  if units is [only] and @chain(only[0]) is some(chain) {
+    proof chain_starts_from(self, chain, units)
+    return chain
+  }
+
+  node = @node(units.map(unit => unit[0]))
+  prove every address: Size { times_in(units, address) == node.members.count_of(address) } by {
+    singles_have_the_addresses(units, node.members, address)
+  }
+
+  node
 }
 
 fn Folder.node(self, take members: List<Size>) -> Node {
@@ -88,12 +231,20 @@ fn Folder.node(self, take members: List<Size>) -> Node {
 
 // Folds similar addresses that reach `first` in single file, such as the pages of a crawler trap.
 fn Folder.chain(self, first: Size) -> Node? {
+  proved require @forest.has_each_feeder_once(@places)
+  claim if result is some(node) {
+    node.form is :chain and @is_single_file(node.members) and node.members[0] == first
+  }
+
   flow = @forest.upstream[first] + 1
   if flow < @rules.fan_size { return none }
 
   key = @key(first, :same_folder)
   var members: List<Size> = [first]
   while @forest.feeders[members[members.size - 1]] is [only] and @key(only, :same_folder) == key {
+    invariant @is_single_file(members) and members[0] == first
+
+    prove @forest.feeders[members[members.size - 1]].count_of(only) == 1
     members.push(only)
   }
 
@@ -105,10 +256,28 @@ fn Folder.is_marked(self, at: Size) -> Bool {
   @places[at].years_apart is some(years) and years >= @rules.gap_years
 }
 
+spec fn times_in_groups(groups: [List<Unit>], address: Size) -> Int {
+  groups.sum(group => times_in(group, address))
+}
+
+// Whether the units can be drawn as one.
+spec fn Folder.is_alike(self, units: [Unit]) -> Bool {
+  units.size > 0 and every unit in units { unit.size == units[0].size }
+}
+
 // Puts each unit in one group, which is a fan or else has only that unit.
 fn Folder.fold(self, units: [Unit]) -> List<List<Unit>> {
+  claim every address: Size { times_in_groups(result, address) == times_in(units, address) }
+  claim every group in result { @is_alike(group) and is_among(group, units) }
+
   var groups = List<List<Unit>>(), loose = List<Unit>()
-  for unit in units {
+  for done, unit in units {
+    invariant @is_sharing_out(groups, loose, units)
+    invariant every address: Size {
+      times_in_groups(groups, address) + times_in(loose, address)
+        == times_in(units[..done], address)
+    }
+
     if unit.any(at => @forest.upstream[at] >= hub_size) {
       groups.push([unit])
     } else {
@@ -117,17 +286,71 @@ fn Folder.fold(self, units: [Unit]) -> List<List<Unit>> {
   }
 
   for way in Likeness.all {
+    invariant @is_sharing_out(groups, loose, units)
+    invariant every address: Size {
+      times_in_groups(groups, address) + times_in(loose, address) == times_in(units, address)
+    }
+
     if loose.size < @rules.fan_size { break }
-    alike = loose.group_by(unit => unit.map(at => @key(at, way)))
+    alike = @group_alike(loose, way)
+    prove every group in alike { is_among(group, units) }
     loose.clear()
-    for _, group in alike {
+    for done, group in alike {
+      invariant @is_sharing_out(groups, loose, units)
+      invariant every address: Size {
+        times_in_groups(groups, address)
+            + times_in(loose, address)
+            + times_in_groups(alike[done..], address)
+          == times_in(units, address)
+      }
+
       if group.size >= @rules.fan_size { groups.push(group) } else { loose.extend(group) }
     }
 
     if loose.size <= crowd_size { break }
   }
 
-  for unit in loose.sorted() { groups.push([unit]) }
+  spec unsorted = loose
+  rest = loose.sorted()
+  prove every address: Size { times_in(rest, address) == times_in(unsorted, address) } by {
+    permutation_sum(rest, unsorted, list => list.count_of(address))
+  }
+
+  for done, unit in rest {
+    invariant @is_sharing_out(groups, rest, units)
+    invariant every address: Size {
+      times_in_groups(groups, address) + times_in(rest[done..], address) == times_in(units, address)
+    }
+
+    groups.push([unit])
+  }
+
+  groups
+}
+
+// This is `group_by`, written out, since a proof can't follow that through a key that may panic.
+fn Folder.group_alike(self, units: [Unit], way: Likeness) -> List<List<Unit>> {
+  claim every address: Size { times_in_groups(result, address) == times_in(units, address) }
+  claim every group in result { @is_alike(group) and is_among(group, units) }
+
+  var groups = List<List<Unit>>(), positions = Map<List<FanKey>, Size>()
+  for done, unit in units {
+    invariant every address: Size {
+      times_in_groups(groups, address) == times_in(units[..done], address)
+    }
+
+    invariant every group in groups { @is_alike(group) and is_among(group, units) }
+    invariant every keys, at in positions { at < groups.size and groups[at][0].size == keys.size }
+
+    keys = unit.map(at => @key(at, way))
+    if positions.get(keys) is some(at) {
+      groups[at].push(unit)
+    } else {
+      positions[keys] = groups.size
+      groups.push([unit])
+    }
+  }
+
   groups
 }
 
