@@ -1,9 +1,12 @@
 // Folds similar addresses into counted fans, which gives the trees that the picture shows.
 part proofs/fans
 
+import time
+import ./captures { Capture }
 import ./drainage
 import ./fates { Fate, Place }
 import ./forest { Forest, times_in }
+import ./gaps
 import ./likeness { Likeness }
 
 pub type FanSize = Int where it >= 2
@@ -50,6 +53,30 @@ spec fn Node.entrances(self) -> [Size] {
   if @form is :chain { @members[max(0, @members.size - 1)..] } else { @members }
 }
 
+// The members whose hops leave the node.
+spec fn Node.exits(self) -> [Size] {
+  if @form is :chain { @members[..min(1, @members.size)] } else { @members }
+}
+
+spec fn Node.receives(self, from: Size, places: [Place]) -> Bool {
+  from < places.size and places[from].entry.next is some(target) and @entrances().has(target)
+}
+
+spec fn Node.drains_into(self, onward: Node, places: [Place]) -> Bool {
+  every at in @exits() { onward.receives(at, places) }
+}
+
+spec fn needs_mark(place: Place, rules: Rules) -> Bool {
+  place.years_apart is some(years) and years >= rules.gap_years
+}
+
+// Whether this fate, and the node's mark, are true of each of its members.
+spec fn Node.is_truthful(self, fate: Fate, places: [Place], rules: Rules) -> Bool {
+  @members.size > 0 and every at in @members {
+    at < places.size and places[at].fate == fate and @is_marked == needs_mark(places[at], rules)
+  }
+}
+
 // Returns the trees, with the largest first.
 pub fn trees(places: [Place], rules: Rules) -> List<Tree> {
   proved require fates.is_drained(places)
@@ -60,6 +87,11 @@ pub fn trees(places: [Place], rules: Rules) -> List<Tree> {
   }
 
   claim result.sum(tree => tree.nodes.sum(node => node.members.size)) == places.size
+
+  // Folding never gives an address another's fate or mark.
+  claim every tree in result {
+    every node in tree.nodes { node.is_truthful(tree.fate, places, rules) }
+  }
 
   folder = Folder { places, rules, forest: forest.of(places) }
   groups = folder.fold(folder.forest.outlets)
@@ -75,6 +107,24 @@ pub fn trees(places: [Place], rules: Rules) -> List<Tree> {
 
   proof counts_add_up(all, places.size)
   all
+}
+
+// A node is marked just when its members' hops join captures that were made years apart.
+pub proof fn marks_match_the_captures(all: [Capture], day: time.Date, rules: Rules) {
+  claim if fates.on_day(all, day) returns places and trees(places, rules) returns drawn {
+    every tree in drawn {
+      every node in tree.nodes {
+        every at in node.members { node.is_marked == joins_distant_captures(places, at, rules) }
+      }
+    }
+  }
+}
+
+spec fn joins_distant_captures(places: [Place], at: Size, rules: Rules) -> Bool {
+  at < places.size
+    and places[at].entry.next is some(target)
+    and target < places.size
+    and gaps.are_apart(places[at].entry.evidence, places[target].entry.evidence, rules.gap_years)
 }
 
 // Addresses that are folded as a whole: those of a loop, or else just one.
@@ -94,13 +144,18 @@ spec fn Folder.is_grown_from(self, outlets: [Unit], tree: Tree) -> Bool {
 // Builds one tree from outlets that were folded together. It works outward without recursion.
 fn Folder.tree(self, outlets: [Unit]) -> Tree {
   proved require @forest.has_each_feeder_once(@places), @is_alike(outlets)
+  proved require fates.shares_ends(@places),
+    every outlet in outlets { forest.is_outlet(@places, outlet) }
   claim @is_grown_from(outlets, result)
+  claim @are_truthful(result.nodes, result.fate)
 
+  fate = @places[outlets[0][0]].fate
   var nodes = @outlet_nodes(outlets)
   outlet_size = nodes.size
   var at = 0
   while at < nodes.size {
     invariant 0 <= at <= nodes.size
+    invariant @are_truthful(nodes, fate)
     invariant every address: Size {
       times_in_nodes(nodes, address)
         == times_in(outlets, address)
@@ -113,19 +168,21 @@ fn Folder.tree(self, outlets: [Unit]) -> Tree {
 
     spec before = nodes
     feeders = @feeder_nodes(nodes[at])
+    proof feeders_share_the_fate(self, nodes[at], feeders, fate)
     nodes[at].feeders = List.filled_by(feeders.size, i => nodes.size + i)
     proof growing_adds(before, at, nodes[at], feeders)
     nodes.append(feeders)
     at += 1
   }
 
-  Tree { fate: @places[outlets[0][0]].fate, outlet_size, nodes }
+  Tree { fate, outlet_size, nodes }
 }
 
 // Loops that are folded together have a node for their first members, one for their second, and so
 // on.
 fn Folder.outlet_nodes(self, outlets: [Unit]) -> List<Node> {
-  proved require @is_alike(outlets)
+  proved require @is_alike(outlets), every outlet in outlets { forest.is_outlet(@places, outlet) }
+  claim @are_truthful(result, @places[outlets[0][0]].fate)
   claim every address: Size {
     times_in_nodes(result, address) == times_in(outlets, address)
   }
@@ -145,6 +202,7 @@ fn Folder.outlet_nodes(self, outlets: [Unit]) -> List<Node> {
 // The nodes that feed `node`, with the largest flow first.
 fn Folder.feeder_nodes(self, node: Node) -> List<Node> {
   proved require @forest.has_each_feeder_once(@places)
+  claim every feeder in result { @is_uniform(feeder) and feeder.drains_into(node, @places) }
   claim every address: Size {
     times_in_nodes(result, address)
       == if @fed_by(address) is some(target) {
@@ -166,6 +224,12 @@ fn Folder.feeder_nodes(self, node: Node) -> List<Node> {
     nodes_have_the_groups(self, groups, feeders, address)
   }
 
+  prove every i, feeder in feeders {
+    @is_uniform(feeder) and feeder.drains_into(node, @places)
+  } by {
+    prove every unit in groups[i] { node.receives(unit[0], @places) }
+  }
+
   spec unsorted = feeders
   feeders.sort_by(feeder => -feeder.flow)
   proof order_is_ignored(feeders, unsorted)
@@ -175,7 +239,7 @@ fn Folder.feeder_nodes(self, node: Node) -> List<Node> {
 // The addresses that forward into `node`, each as a unit.
 fn Folder.incoming(self, node: Node) -> List<Unit> {
   proved require @forest.has_each_feeder_once(@places)
-  claim every unit in result { unit.size == 1 }
+  claim every unit in result { unit.size == 1 and node.receives(unit[0], @places) }
   claim every address: Size {
     times_in(result, address)
       == if @fed_by(address) is some(target) { node.entrances().count_of(target) } else { 0 }
@@ -191,6 +255,10 @@ fn Folder.incoming(self, node: Node) -> List<Unit> {
     gathered_feeders(self, open_ends, address)
   }
 
+  prove every address in addresses { node.receives(address, @places) } by {
+    count_of_positive(addresses, address)
+  }
+
   spec unsorted = addresses
   addresses.sort()
   units = addresses.map(address => Unit.filled(1, address))
@@ -204,7 +272,9 @@ fn Folder.incoming(self, node: Node) -> List<Unit> {
 
 fn Folder.feeder_node(self, units: [Unit]) -> Node {
   proved require @forest.has_each_feeder_once(@places), every unit in units { unit.size == 1 }
-  claim @starts_from(result, units)
+  proved require @is_alike(units), every unit in units { unit[0] < @places.size }
+  claim @starts_from(result, units) and @is_uniform(result)
+  claim result.exits() == units.map(unit => unit[0])
 
   if units is [only] and @chain(only[0]) is some(chain) {
     proof chain_starts_from(self, chain, units)
@@ -236,6 +306,8 @@ fn Folder.chain(self, first: Size) -> Node? {
     node.form is :chain and @is_single_file(node.members) and node.members[0] == first
   }
 
+  claim if result is some(node) { @is_uniform(node) }
+
   flow = @forest.upstream[first] + 1
   if flow < @rules.fan_size { return none }
 
@@ -243,6 +315,7 @@ fn Folder.chain(self, first: Size) -> Node? {
   var members: List<Size> = [first]
   while @forest.feeders[members[members.size - 1]] is [only] and @key(only, :same_folder) == key {
     invariant @is_single_file(members) and members[0] == first
+    invariant every at in members { at < @places.size and @look_the_same(at, first) }
 
     prove @forest.feeders[members[members.size - 1]].count_of(only) == 1
     members.push(only)
@@ -260,9 +333,18 @@ spec fn times_in_groups(groups: [List<Unit>], address: Size) -> Int {
   groups.sum(group => times_in(group, address))
 }
 
+spec fn Folder.look_the_same(self, a: Size, b: Size) -> Bool {
+  if a < @places.size and b < @places.size {
+    @places[a].fate == @places[b].fate
+      and needs_mark(@places[a], @rules) == needs_mark(@places[b], @rules)
+  }
+}
+
 // Whether the units can be drawn as one.
 spec fn Folder.is_alike(self, units: [Unit]) -> Bool {
-  units.size > 0 and every unit in units { unit.size == units[0].size }
+  units.size > 0 and every unit in units {
+    unit.size == units[0].size and every i, at in unit { @look_the_same(at, units[0][i]) }
+  }
 }
 
 // Puts each unit in one group, which is a fan or else has only that unit.
@@ -340,9 +422,10 @@ fn Folder.group_alike(self, units: [Unit], way: Likeness) -> List<List<Unit>> {
     }
 
     invariant every group in groups { @is_alike(group) and is_among(group, units) }
-    invariant every keys, at in positions { at < groups.size and groups[at][0].size == keys.size }
+    invariant every keys, at in positions { at < groups.size and @has_keys(groups[at][0], keys) }
 
     keys = unit.map(at => @key(at, way))
+    prove @has_keys(unit, keys)
     if positions.get(keys) is some(at) {
       groups[at].push(unit)
     } else {

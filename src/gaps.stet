@@ -27,6 +27,14 @@ pub spec fn is_gap(years: Int?, source: Evidence, target: Evidence) -> Bool {
   }
 }
 
+// Whether both have a capture, and one was made at least this many years after the other.
+pub spec fn are_apart(source: Evidence, target: Evidence, years: Int) -> Bool {
+  :captured(first) = source else return false
+  :captured(second) = target else return false
+  (a, b) = (time.date(first.made), time.date(second.made))
+  age(a, b) >= years or age(b, a) >= years
+}
+
 // The years between the captures at the two ends of the hop that leaves `from`. Returns none if
 // there's no hop, or its target has no capture.
 pub fn years_apart(from: Entry, entries: [Entry]) -> Int? {

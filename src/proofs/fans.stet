@@ -50,6 +50,38 @@ spec fn Folder.is_sharing_out(self, groups: [List<Unit>], loose: [Unit], units: 
   is_among(loose, units) and every group in groups { @is_alike(group) and is_among(group, units) }
 }
 
+spec fn Folder.has_keys(self, unit: [Size], keys: [FanKey]) -> Bool {
+  unit.size == keys.size and every i, at in unit {
+    at < @places.size
+      and keys[i].fate == @places[at].fate
+      and keys[i].is_marked == needs_mark(@places[at], @rules)
+  }
+}
+
+spec fn Folder.are_truthful(self, nodes: [Node], fate: Fate) -> Bool {
+  every node in nodes { node.is_truthful(fate, @places, @rules) }
+}
+
+// Whether the node is truthful in a tree that has its first member's fate.
+spec fn Folder.is_uniform(self, node: Node) -> Bool {
+  node.members.size > 0
+    and node.members[0] < @places.size
+    and node.is_truthful(@places[node.members[0]].fate, @places, @rules)
+}
+
+proof fn feeders_share_the_fate(folder: Folder, node: Node, feeders: [Node], fate: Fate) {
+  require fates.shares_ends(folder.places), node.is_truthful(fate, folder.places, folder.rules)
+  require every feeder in feeders {
+    folder.is_uniform(feeder) and feeder.drains_into(node, folder.places)
+  }
+
+  claim folder.are_truthful(feeders, fate)
+
+  prove every feeder in feeders {
+    feeder.exits()[0] == feeder.members[0] and node.receives(feeder.members[0], folder.places)
+  }
+}
+
 proof fn singles_have_the_addresses(units: [Unit], addresses: [Size], address: Size) {
   require units.size == addresses.size,
     every i, unit in units { unit.size == 1 and unit[0] == addresses[i] }
