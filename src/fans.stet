@@ -66,6 +66,48 @@ spec fn Node.drains_into(self, onward: Node, places: [Place]) -> Bool {
   every at in @exits() { onward.receives(at, places) }
 }
 
+// Whether the node is what its form says.
+spec fn Node.fits_form(self, places: [Place]) -> Bool {
+  match @form {
+    :single => @members.size == 1
+    :fan => @members.size > 1
+    :chain => every i in 1..@members.size { forest.forwards(places, @members[i], @members[i - 1]) }
+  }
+}
+
+// Whether every branch is a redirect that the captures show.
+spec fn are_joined(nodes: [Node], places: [Place]) -> Bool {
+  every at, node in nodes {
+    every feeder in node.feeders {
+      at < feeder < nodes.size and nodes[feeder].drains_into(node, places)
+    }
+  }
+}
+
+// Whether each node outside the outlet is the feeder of just one other, so that it gets a branch.
+spec fn are_attached(nodes: [Node], outlet_size: Int) -> Bool {
+  every at: Size {
+    nodes.sum(node => node.feeders.count_of(at)) == Int(outlet_size <= at < nodes.size)
+  }
+}
+
+// Whether the first `size` nodes are an end that doesn't forward, or a loop in its order.
+spec fn start_with_outlet(nodes: [Node], size: Int, places: [Place]) -> Bool {
+  0 < size <= nodes.size and every i in 0..size {
+    every at in nodes[i].members {
+      nodes[if i + 1 < size { i + 1 } else { 0 }].receives(at, places)
+        or (size == 1 and at < places.size and places[at].entry.next is none)
+    }
+  }
+}
+
+spec fn Tree.follows_redirects(self, places: [Place]) -> Bool {
+  start_with_outlet(@nodes, @outlet_size, places)
+    and are_attached(@nodes, @outlet_size)
+    and are_joined(@nodes, places)
+    and every node in @nodes { node.fits_form(places) }
+}
+
 spec fn needs_mark(place: Place, rules: Rules) -> Bool {
   place.years_apart is some(years) and years >= rules.gap_years
 }
@@ -87,6 +129,9 @@ pub fn trees(places: [Place], rules: Rules) -> List<Tree> {
   }
 
   claim result.sum(tree => tree.nodes.sum(node => node.members.size)) == places.size
+
+  // Every ring, branch and chain is joined as its addresses really forward.
+  claim every tree in result { tree.follows_redirects(places) }
 
   // Folding never gives an address another's fate or mark.
   claim every tree in result {
@@ -148,6 +193,7 @@ fn Folder.tree(self, outlets: [Unit]) -> Tree {
     every outlet in outlets { forest.is_outlet(@places, outlet) }
   claim @is_grown_from(outlets, result)
   claim @are_truthful(result.nodes, result.fate)
+  claim result.follows_redirects(@places)
 
   fate = @places[outlets[0][0]].fate
   var nodes = @outlet_nodes(outlets)
@@ -156,6 +202,7 @@ fn Folder.tree(self, outlets: [Unit]) -> Tree {
   while at < nodes.size {
     invariant 0 <= at <= nodes.size
     invariant @are_truthful(nodes, fate)
+    invariant is_joined_so_far(nodes, at, outlet_size, @places)
     invariant every address: Size {
       times_in_nodes(nodes, address)
         == times_in(outlets, address)
@@ -171,6 +218,7 @@ fn Folder.tree(self, outlets: [Unit]) -> Tree {
     proof feeders_share_the_fate(self, nodes[at], feeders, fate)
     nodes[at].feeders = List.filled_by(feeders.size, i => nodes.size + i)
     proof growing_adds(before, at, nodes[at], feeders)
+    proof growing_joins(before, at, nodes[at], feeders, outlet_size, @places)
     nodes.append(feeders)
     at += 1
   }
@@ -183,6 +231,7 @@ fn Folder.tree(self, outlets: [Unit]) -> Tree {
 fn Folder.outlet_nodes(self, outlets: [Unit]) -> List<Node> {
   proved require @is_alike(outlets), every outlet in outlets { forest.is_outlet(@places, outlet) }
   claim @are_truthful(result, @places[outlets[0][0]].fate)
+  claim is_joined_so_far(result, 0, result.size, @places)
   claim every address: Size {
     times_in_nodes(result, address) == times_in(outlets, address)
   }
@@ -192,6 +241,7 @@ fn Folder.outlet_nodes(self, outlets: [Unit]) -> List<Node> {
   }
 
   nodes = List.filled_by(outlets[0].size, i => @node(outlets.map(outlet => outlet[i])))
+  proof columns_are_joined(outlets, nodes, @places)
   prove every address: Size { times_in_nodes(nodes, address) == times_in(outlets, address) } by {
     columns_have_the_rows(outlets, nodes, address)
   }
@@ -202,6 +252,7 @@ fn Folder.outlet_nodes(self, outlets: [Unit]) -> List<Node> {
 // The nodes that feed `node`, with the largest flow first.
 fn Folder.feeder_nodes(self, node: Node) -> List<Node> {
   proved require @forest.has_each_feeder_once(@places)
+  claim every feeder in result { feeder.fits_form(@places) and feeder.feeders.is_empty() }
   claim every feeder in result { @is_uniform(feeder) and feeder.drains_into(node, @places) }
   claim every address: Size {
     times_in_nodes(result, address)
@@ -274,6 +325,7 @@ fn Folder.feeder_node(self, units: [Unit]) -> Node {
   proved require @forest.has_each_feeder_once(@places), every unit in units { unit.size == 1 }
   proved require @is_alike(units), every unit in units { unit[0] < @places.size }
   claim @starts_from(result, units) and @is_uniform(result)
+  claim result.fits_form(@places) and result.feeders.is_empty()
   claim result.exits() == units.map(unit => unit[0])
 
   if units is [only] and @chain(only[0]) is some(chain) {
@@ -306,7 +358,9 @@ fn Folder.chain(self, first: Size) -> Node? {
     node.form is :chain and @is_single_file(node.members) and node.members[0] == first
   }
 
-  claim if result is some(node) { @is_uniform(node) }
+  claim if result is some(node) {
+    @is_uniform(node) and node.fits_form(@places) and node.feeders.is_empty()
+  }
 
   flow = @forest.upstream[first] + 1
   if flow < @rules.fan_size { return none }

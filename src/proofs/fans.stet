@@ -234,6 +234,75 @@ proof fn growing_adds(nodes: [Node], at: Int, fed: Node, feeders: [Node]) {
   prove grown[at + 1..] == nodes[at + 1..] + feeders
 }
 
+// The nodes from `done` on haven't been given their feeders yet.
+spec fn is_joined_so_far(nodes: [Node], done: Int, outlet_size: Int, places: [Place]) -> Bool {
+  start_with_outlet(nodes, outlet_size, places)
+    and are_attached(nodes, outlet_size)
+    and are_joined(nodes, places)
+    and every at, node in nodes {
+      node.fits_form(places) and (at < done or node.feeders.size == 0)
+    }
+}
+
+proof fn columns_are_joined(outlets: [Unit], nodes: [Node], places: [Place]) {
+  require outlets.size > 0, are_columns(outlets, nodes)
+  require every outlet in outlets {
+    outlet.size == nodes.size and forest.is_outlet(places, outlet)
+  }
+
+  require every node in nodes { node.form is not :chain and node.feeders.size == 0 }
+  claim start_with_outlet(nodes, nodes.size, places) and are_attached(nodes, nodes.size)
+
+  prove forest.is_outlet(places, outlets[0])
+  prove every i in 0..nodes.size {
+    every row, outlet in outlets {
+      nodes[i].members[row] == outlet[i] and nodes[i].entrances().has(outlet[i])
+    }
+  }
+}
+
+proof fn run_has_each_once(run: [Size], from: Int, at: Size) {
+  require every i, item in run { item == from + i }
+  claim run.count_of(at) == Int(from <= at < from + run.size)
+
+  if run.size > 0 { run_has_each_once(run[..run.size - 1], from, at) }
+}
+
+proof fn growing_joins(
+  nodes: [Node],
+  at: Int,
+  fed: Node,
+  feeders: [Node],
+  outlet_size: Int,
+  places: [Place],
+) {
+  require 0 <= at < nodes.size, fed.members == nodes[at].members, fed.form == nodes[at].form
+  require is_joined_so_far(nodes, at, outlet_size, places)
+  require fed.feeders.size == feeders.size,
+    every i, feeder in fed.feeders { feeder == nodes.size + i }
+  require every feeder in feeders {
+    feeder.fits_form(places) and feeder.feeders.size == 0 and feeder.drains_into(nodes[at], places)
+  }
+
+  spec grown = nodes.with_item_at(at, fed) + feeders
+  claim is_joined_so_far(grown, at + 1, outlet_size, places)
+
+  prove every other: Size {
+    fed.feeders.count_of(other) == Int(nodes.size <= other < grown.size)
+  } by {
+    run_has_each_once(fed.feeders, nodes.size, other)
+  }
+
+  prove every other: Size { feeders.sum(node => node.feeders.count_of(other)) == 0 }
+  prove every i in 0..nodes.size {
+    grown[i].entrances() == nodes[i].entrances() and grown[i].exits() == nodes[i].exits()
+  }
+
+  prove are_attached(grown, outlet_size)
+  prove start_with_outlet(grown, outlet_size, places)
+  prove are_joined(grown, places)
+}
+
 proof fn trees_have_the_groups(folder: Folder, groups: [List<Unit>], all: [Tree], address: Size) {
   require all.size == groups.size, every i, tree in all { folder.is_grown_from(groups[i], tree) }
   claim times_in_trees(all, address)
