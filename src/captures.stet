@@ -14,11 +14,13 @@ pub table Problem | message: Str {
   bad_timestamp   | "the timestamp must be like 2009-03-01, 20090301142500 or 2009-03-01T14:25:00Z"
   bad_status      | "the status must be a number from 200 to 599"
   bad_location    | "the location isn't an address"
+  hidden_row      | "a quoted cell has another row inside it, so look for a stray quote"
 }
 
 pub data BadRow { line: Int, problem: Problem }
 
 const columns: [Str; 4] = ["url", "timestamp", "status", "location"]
+const cell_ends = ascii_set(",\n")
 
 // Returns a capture for each row, in the file's order.
 pub fn parse(text: Str) -> List<Capture> {
@@ -27,6 +29,8 @@ pub fn parse(text: Str) -> List<Capture> {
   if not columns.all(column => reader.names.has(column)) {
     fail BadRow { line: reader.line, problem: :bad_header }
   }
+
+  if reader.names.any(hides_row) { fail BadRow { line: reader.line, problem: :hidden_row } }
 
   var all = List<Capture>()
   while reader.next() {
@@ -38,6 +42,8 @@ pub fn parse(text: Str) -> List<Capture> {
 }
 
 fn parse_row(row: csv.Reader) -> Capture {
+  if row.row.any(hides_row) { fail Problem.hidden_row }
+
   source = address.parse(cell(row, "url")) else fail Problem.bad_url
   made = parse_timestamp(cell(row, "timestamp")) else fail Problem.bad_timestamp
   number = cell(row, "status").parse_digits(10) else fail Problem.bad_status
@@ -51,6 +57,15 @@ fn parse_row(row: csv.Reader) -> Capture {
 
   target = address.resolve(source, location) else fail Problem.bad_location
   Capture { address: source, made, status, target }
+}
+
+// Two stray quotes in one column are valid CSV, and make one cell of all that's between them. That
+// includes a row's url and timestamp, which tells it from a note of several lines.
+fn hides_row(text: Text) -> Bool {
+  if not text.has('\n') { return false }
+  pieces = text.split_in(cell_ends).list()
+  pieces.any(piece => address.parse(piece) is not none)
+    and pieces.any(piece => parse_timestamp(piece.trim()) is not none)
 }
 
 fn cell(row: csv.Reader, column: Str) -> Str {

@@ -46,3 +46,26 @@ test "a damaged file is read or refused, without a panic" (position: u16, insert
   at = Int(position) % rows.size
   _ = parse_rows("{rows[..at]}{inserted}{rows[at + 1..]}") catch _ { return }
 }
+
+test "two stray quotes can't hide a row" {
+  rows = each(
+    "http://a.org/x,2001-02-03,200,\",\nhttp://a.org/y,2001-02-03,404,\",",
+    "http://a.org/x,2001-02-03,301,\"/z,\r\nhttp://a.org/y,2001-02-03,301,/z\",",
+    "\"http://a.org/x,2001-02-03,200,,\nhttp://a.org/y\",2001-02-03,404,,",
+    "http://a.org/x,2001-02-03,200,,\"a disk\nhttp://a.org/y,2001-02-03,404,,3.5\"",
+  )
+  expect parse("url,timestamp,status,location,note\n{rows}") fails BadRow {
+    line: 2,
+    problem: :hidden_row,
+  }
+
+  expect parse(
+    "url,timestamp,status,location,\"note\nhttp://a.org/,2001-02-03T04:05:06Z,200,,3.5\""
+  ) fails BadRow { line: 1, problem: :hidden_row }
+}
+
+test "a note may have several lines" {
+  note = each("seen on\n2001-02-03", "see also,\nhttp://b.org/", "http://b.org/,2001-02-03")
+  expect parse("url,timestamp,status,location,note\nhttp://a.org/,2001-02-03,200,,\"{note}\"")
+    == [answer("/", "2001-02-03", 200)]
+}
