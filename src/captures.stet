@@ -77,6 +77,13 @@ pub fn is_redirect(status: Status) -> Bool { 300 <= status < 400 and status != 3
 
 fn parse_timestamp(text: Str) -> Moment? {
   if time.Date.parse(text) is some(day) { return day.start_of_day() }
-  if text.size != 14 or not text.bytes.all(byte => byte.is_digit()) { return time.parse(text) }
-  time.parse("{text[..4]}-{text[4..6]}-{text[6..8]}T{text[8..10]}:{text[10..12]}:{text[12..]}Z")
+  if text.size != 14 or not text.bytes.all(byte => byte.is_digit()) { return parse_instant(text) }
+  parse_instant("{text[..4]}-{text[4..6]}-{text[6..8]}T{text[8..10]}:{text[10..12]}:{text[12..]}Z")
+}
+
+// `time.parse` reads the leap second 23:59:60 as the next day, which would leave the capture out of
+// the day on which it was made.
+fn parse_instant(text: Str) -> Moment? {
+  moment = try time.parse(text)
+  if text[17..19] == "60" { time.date(moment).start_of_day() - 1us } else { moment }
 }

@@ -1,4 +1,4 @@
-import ./helpers { answer, redirect }
+import ./helpers { answer, date, redirect }
 
 fn parse_rows(rows: Str) -> List<Capture> { parse("url,timestamp,status,location\n{rows}") }
 
@@ -68,4 +68,10 @@ test "a note may have several lines" {
   note = each("seen on\n2001-02-03", "see also,\nhttp://b.org/", "http://b.org/,2001-02-03")
   expect parse("url,timestamp,status,location,note\nhttp://a.org/,2001-02-03,200,,\"{note}\"")
     == [answer("/", "2001-02-03", 200)]
+}
+
+test "a leap second stays in its own day" {
+  timestamp = each("20081231235960", "2008-12-31T23:59:60.5Z", "2009-01-01T01:59:60+02:00")
+  expect parse_rows("http://a.org/,{timestamp},200,")[0].made
+    == date("2009-01-01").start_of_day() - 1us
 }
