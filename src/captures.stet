@@ -24,7 +24,13 @@ const cell_ends = ascii_set(",\n")
 
 // Returns a capture for each row, in the file's order.
 pub fn parse(text: Str) -> List<Capture> {
+  // No row is skipped: if the file is accepted, each row after the header has made a capture.
+  spec rows = csv.table_of(csv.without_bom(text, true), ',')
+  claim if succeeds { result.size == rows.size - 1 }
+  claim if succeeds { parse_row never failed }
+
   var reader = csv.named_reader(text, ',')
+  proof csv.table_splits_at_first_record(reader.names, csv.without_bom(text, true), ',')
   reader.rename_columns(name => name.trim().lower_ascii())
   if not columns.all(column => reader.names.has(column)) {
     fail BadRow { line: reader.line, problem: :bad_header }
@@ -34,6 +40,9 @@ pub fn parse(text: Str) -> List<Capture> {
 
   var all = List<Capture>()
   while reader.next() {
+    invariant reader.separator_byte() == ',' and not reader.is_exact()
+    invariant all.size + csv.table_of(reader.remaining(), ',').size == rows.size - 1
+
     capture = parse_row(reader) catch problem { fail BadRow { line: reader.line, problem } }
     all.push(capture)
   }

@@ -41,10 +41,72 @@ test "a bad row is refused, with its line" {
 expect parse(each("", "url,timestamp,status\n")) fails BadRow { line: 1, problem: :bad_header }
 expect parse_rows("http://a.org/,2001-02-03") fails csv.ParseError { line: 2, .. }
 
-test "a damaged file is read or refused, without a panic" (position: u16, inserted: Text) {
-  rows = "http://a.org/x,20010203040506,301,../y?z\n\"http://a.org/y\",2001-02-03,200,\n"
-  at = Int(position) % rows.size
-  _ = parse_rows("{rows[..at]}{inserted}{rows[at + 1..]}") catch _ { return }
+fn is_spelling_of(written: Str, made: Moment) -> Bool {
+  full = time.Timestamp.of(made).format_fixed(0)
+  written.bytes == full.bytes.filter(byte => byte.is_digit())
+    or "{written}T00:00:00Z" == full
+    or time.parse(written) == made
+}
+
+// Replaces one byte of the rows. They have to be refused at a line that the damage touched, or else
+// each has to be read as just what it now says.
+fn check_damage(rows: Str, at: Int, inserted: Str) {
+  damaged = "{rows[..at]}{inserted}{rows[at + 1..]}"
+  all = parse_rows(damaged) catch e {
+    line = match e {
+      BadRow(bad) => bad.line
+      csv.ParseError(error) => error.line
+    }
+
+    first_line = 2 + rows[..at].count("\n")
+    expect line >= first_line
+
+    // A stray quote may not show until the next one.
+    expect line <= first_line + inserted.count("\n") or inserted.has('"') or rows[at] == '"'
+    return
+  }
+
+  written = csv.rows(damaged, ',')
+  expect all.size == written.size
+  for row, capture in all {
+    cells = written[row]
+    expect capture.address == address.parse(cells[0])
+    expect is_spelling_of(cells[1].trim(), capture.made)
+    expect capture.status == cells[2].trim().to_int()
+    has_target = capture.status is 300..=303 | 305..=399 and cells[3].trim() is not "" | "-"
+    expect (capture.target is not none) == has_target
+    if has_target {
+      expect capture.target == address.resolve(capture.address, cells[3])
+    }
+  }
+}
+
+const sound_rows = """
+  http://a.org/x,20010203040506,301,../y?z
+  "http://a.org/y",2001-02-03,200,
+  http://a.org/z,2001-02-03T04:05:06Z,404,-
+
+  """
+
+test "a damaged row is refused, or read as it's written" (position: u16, inserted: Text) {
+  check_damage(sound_rows, Int(position) % sound_rows.size, inserted)
+}
+
+test "the same holds for a likely slip at every position" {
+  inserted = each("", " ", ",", "\"", "\n", "\r", "\n\n", "#", "-", "+", "0", "3", "9", "x", "é")
+  for at in 0..sound_rows.size { check_damage(sound_rows, at, inserted) }
+}
+
+test "a bad row is reported wherever it is, even before another" {
+  bad = each(
+    "http://a.org/,2001-02-03,-,",
+    "#http://a.org/,2001-02-03,200,",
+    ",,,",
+    "url,timestamp,status,location",
+  )
+  (before, after) = (each(0..3), each("", sound_rows, "{sound_rows}{bad}"))
+  expect parse_rows("{sound_rows.repeat(before)}{bad}\n{after}") fails BadRow(row)
+    and row.line == 2 + 3 * before
 }
 
 test "two stray quotes can't hide a row" {
