@@ -1,5 +1,6 @@
 // These tests run the real main on a simulated machine.
 import server/scenarios { CommandResult, check_all_or_nothing, read_file, run_command, write_file }
+import ./model { Date, Visit, check_list }
 
 const header = "url,timestamp,status,location\n"
 
@@ -119,5 +120,17 @@ test "each address's fate matches a simple model" (rows: List<Row>, day: Day) wi
       input: header + rows.map(row => row.line()).join(""),
     )
     expect csv.rows(result.stdout, ',')[1..].map(cells => "{cells[0]} {cells[1]}") == expected
+  })
+}
+
+// Each case has a dozen rows or more, so that most addresses have captures to choose among.
+test "every column matches the model on every day" (dozen: [Visit; 12], more: List<Visit>)
+    with scenarios {
+  visits = dozen[..] + more
+  with_tool(() => {
+    write_file("visits", header + visits.map(visit => visit.line()).join(""))
+    for day in Date.all {
+      check_list(run_command("visits --on {day.written} --list").stdout, visits, day)
+    }
   })
 }
