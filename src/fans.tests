@@ -1,5 +1,5 @@
 import ./captures { Capture }
-import ./helpers { Sample, answer, date, redirect }
+import ./helpers { Sample, Site, answer, capture_on, date, gap_on, redirect }
 
 const day = "2005-01-01"
 
@@ -71,7 +71,8 @@ test "a chain stops at a side branch and at a marked hop" {
     == ["/month/0 1, /month/* 3, /month/4 1!"]
 }
 
-fn check_trees(places: [Place], rules: Rules) {
+fn check_trees(all: [Capture], on: time.Date, rules: Rules) {
+  places = fates.on_day(all, on)
   var drawn = List<Size>()
   for tree in trees(places, rules) {
     for at, node in tree.nodes {
@@ -84,7 +85,9 @@ fn check_trees(places: [Place], rules: Rules) {
       for i, member in node.members {
         place = places[member]
         expect place.fate == tree.fate
-        expect node.is_marked == ((place.years_apart else 0) >= rules.gap_years)
+        expect node.is_marked == ((gap_on(all, place.entry.address, on) else 0) >= rules.gap_years)
+        expect capture_on(all, place.entry.address, on)?.status
+          == capture_on(all, places[node.members[0]].entry.address, on)?.status
         expect (place.entry.next is none) == (at == 0 and tree.fate != :endless)
         if place.entry.next is some(target) {
           if node.form is :chain and i > 0 {
@@ -103,8 +106,10 @@ fn check_trees(places: [Place], rules: Rules) {
 }
 
 test "each address is drawn once, with its own fate, mark and target" (samples: List<Sample>) {
-  places = fates.on_day(samples.map(sample => sample.capture()), date(day))
-  for fan_size in 2..=3 { check_trees(places, Rules { fan_size, gap_years: 2 }) }
+  all = samples.map(sample => sample.capture())
+  for fan_size in 2..=3 {
+    check_trees(all, date(day), Rules { fan_size, gap_years: 2 })
+  }
 }
 
 test "the same holds when every address has been captured" (
@@ -112,5 +117,11 @@ test "the same holds when every address has been captured" (
 ) {
   var all = List<Capture>()
   for page, (year, reply) in replies { all.push(Sample { page, year, reply }.capture()) }
-  check_trees(fates.on_day(all, date("2006-01-01")), Rules { fan_size: 2, gap_years: 3 })
+  check_trees(all, date("2006-01-01"), Rules { fan_size: 2, gap_years: 3 })
+}
+
+test "the same holds when whole folders have moved" (site: Site) {
+  for size in 2..=3 {
+    check_trees(site.captures(), date("2005-06-01"), Rules { fan_size: size, gap_years: size - 1 })
+  }
 }
