@@ -1,5 +1,7 @@
+import math { tau }
 import ./captures { Capture }
-import ./helpers { Reply, Sample, Year, date, redirect }
+import ./helpers { Reply, Sample, Site, Year, capture_on, date, gap_on, redirect }
+import ./reading { Basin, Hop, Point, Spot }
 
 const day = "2005-01-01"
 
@@ -34,4 +36,204 @@ test "an address that was never captured is drawn as unknown" {
 
 test "a file with no captures makes an empty sheet" {
   expect draw([]).contains("Where 0 addresses ended up") and not draw([]).contains("class='card'")
+}
+
+// Compares what's read back from a picture with the captures that it was drawn from.
+data Judge { all: List<Capture>, on: time.Date, rules: Rules }
+
+fn addresses_of(spot: Spot) -> List<Text> { spot.tooltip.map(line => "{line.cut(' ').0}") }
+
+fn Judge.target(self, address: Str) -> Text? { (try capture_on(@all, address, @on)).target }
+
+fn Judge.fate(self, address: Str) -> Fate {
+  var here = "{address}"
+  for _ in 0..=@all.size {
+    capture = capture_on(@all, here, @on) else return :unknown
+    if capture.status == 200 { return :page }
+    if capture.status == 404 { return :dead_end }
+    here = capture.target else return :unknown
+  }
+
+  :endless
+}
+
+fn Judge.check_picture(self) {
+  sheet = reading.parse(svg(fates.on_day(@all, @on), @on, @rules))
+  basins = reading.basins(sheet)
+  named =
+    Set.of(@all.map(capture => capture.address) + @all.filter_map(capture => capture.target)).keys()
+  expect basins.flat_map(basin => basin.spots.flat_map(addresses_of)).sorted() == named.sorted()
+  expect sheet.find("headline")[0].text.starts_with("Where {named.size} address")
+
+  headings = sheet.find("section").map(heading => heading.text)
+  expected = named.map(address => @fate(address))
+  for at, title in ["Pages", "Dead ends", "Loops", "Unknown"] {
+    count = expected.count(fate => Int(fate) == at)
+    expect headings.count(heading => heading.starts_with("{title}{count} address"))
+      == Int(count > 0)
+  }
+
+  for basin in basins {
+    members = basin.spots.flat_map(addresses_of)
+    expect basin.count == "{members.size}"
+    expect members.all(address => @fate(address).name == basin.fate)
+    expect basin.hops.size == basin.spots.count(spot => spot.shape is not :end)
+    for spot in basin.spots {
+      check_name(spot)
+      @check_detail(spot)
+      @check_hop(spot, basin)
+    }
+
+    if basin.fate == "endless" { check_ring(basin) }
+  }
+}
+
+// A name has the right count, and fits each of its addresses.
+fn check_name(spot: Spot) {
+  members = addresses_of(spot).map(address => "{address.trim_prefix("http://a.org")}")
+  if members is [only] {
+    expect spot.name == only and spot.shape is not :fan | :beads
+    return
+  }
+
+  expect spot.shape is not :dot and spot.name.ends_with(" in a chain") == (spot.shape is :beads)
+  (count, some(pattern)) =
+    spot.name.trim_suffix(" in a chain").cut_text(" × ") else panic("a fan has no count")
+  (head, some(tail)) = pattern.cut('*') else panic("a fan has no star")
+  expect count == "{members.size}"
+  expect members.all(member => member.starts_with(head) and member.ends_with(tail))
+}
+
+fn Judge.check_detail(self, spot: Spot) {
+  members = addresses_of(spot)
+  for address in members {
+    if capture_on(@all, address, @on) is some(capture) {
+      expect spot.detail.starts_with("{capture.status} ")
+    } else if @all.any(capture => capture.address == address) {
+      expect spot.detail == "not captured until later"
+    } else {
+      expect spot.detail == "never captured"
+    }
+  }
+
+  gaps = members.map(address => gap_on(@all, address, @on) else 0).sorted()
+  (least, most) = (gaps[0], gaps[gaps.size - 1])
+  expect spot.detail.ends_with(" apart") == (most >= @rules.gap_years)
+  if most >= @rules.gap_years {
+    expect spot.detail.contains(
+      if least == most { "· {most} year" } else { "· {least}–{most} year" }
+    )
+  }
+}
+
+// One line leaves the spot, with its addresses' mark, and finishes at the spot that has their
+// targets.
+fn Judge.check_hop(self, spot: Spot, basin: Basin) {
+  members = addresses_of(spot)
+  if spot.shape is :end {
+    expect members.all(address => @target(address) is none) and spot.tooltip == members
+    return
+  }
+
+  [hop] = basin.hops.filter(line => line.from == spot.position)
+    else panic("a spot doesn't have one line leaving it")
+  is_on_ring = spot.shape is :ring_member
+  [onward] = basin.spots.filter(other => if is_on_ring {
+    other.position == hop.to
+  } else {
+    other.inlet == hop.to
+  }) else panic("a line doesn't finish at one spot")
+
+  if not is_on_ring {
+    expect hop.degrees == if hop.to.0 > hop.from.0 { 0 } else { 180 }
+  }
+
+  for at, address in members {
+    target = @target(address) else panic("a line leaves an address that doesn't forward")
+    expect spot.tooltip[at] == "{address} → {target}"
+    expect hop.is_marked == ((gap_on(@all, address, @on) else 0) >= @rules.gap_years)
+    if spot.shape is :beads and at > 0 {
+      expect target == members[at - 1]
+    } else if onward.shape is :beads {
+      expect target == addresses_of(onward).last()
+    } else {
+      expect addresses_of(onward).has(target)
+    }
+  }
+}
+
+// How far it is from one point to the other, clockwise around the middle, in radians.
+fn turn(from: Point, to: Point) -> F64 {
+  angle = F64(to.1).atan2(F64(to.0)) - F64(from.1).atan2(F64(from.0))
+  if angle > 0.0 { angle } else { angle + tau }
+}
+
+// The arcs go around just once, so none lies over another, and their arrows point clockwise.
+fn check_ring(basin: Basin) {
+  var turned = 0.0
+  for hop in basin.hops {
+    if not basin.spots.any(spot => spot.shape is :ring_member and spot.position == hop.from) {
+      continue
+    }
+
+    turned += turn(hop.from, hop.arrow_at) + turn(hop.arrow_at, hop.to)
+    heading = F64(hop.degrees).to_radians()
+    expect F64(hop.arrow_at.0) * heading.sin() > F64(hop.arrow_at.1) * heading.cos()
+  }
+
+  expect (turned / tau).round() == 1.0
+}
+
+test "a moved site reads back with each address, count, line and mark in its place" (
+  site: Site,
+  year: Year,
+) {
+  for size in 2..=3 {
+    Judge {
+      all: site.captures(),
+      on: date("{year + 3}-01-02"),
+      rules: Rules { fan_size: size, gap_years: size - 1 },
+    }.check_picture()
+  }
+}
+
+test "so do scattered redirects" (
+  targets: [helpers.Page; 24],
+  changes: List<Sample>,
+  years: [Year; 24],
+) {
+  samples = List.filled_by(24, page => Sample {
+    page,
+    year: years[page],
+    reply: :moved(targets[page]),
+  }) + changes
+
+  for fan_size in [2, 99] {
+    Judge {
+      all: samples.map(sample => sample.capture()),
+      on: date(day),
+      rules: Rules { fan_size, gap_years: 2 },
+    }.check_picture()
+  }
+}
+
+test "so does every small ring, alone or folded, whichever of its members are old" {
+  (size, copies) = (each(1..=5), each(1..=2))
+  old_members = each(0..1 << size)
+  var all = List<Capture>()
+  for at in 0..size {
+    (folder, onward) = ("x".repeat(at + 1), "x".repeat((at + 1) % size + 1))
+    made = if ((old_members >> at) & 1) == 1 { "2001-01-01" } else { day }
+    for page in 0..copies {
+      all.push(redirect("/{folder}/{page}", made, "/{onward}/{page}"))
+    }
+
+    if at % 2 == 0 { all.push(redirect("/into/{folder}", day, "/{folder}/0")) }
+  }
+
+  Judge { all, on: date(day), rules: Rules { fan_size: 2, gap_years: 2 } }.check_picture()
+}
+
+test "the style shows a marked hop as dashed" {
+  expect draw([]).contains(".marked .hop \{ stroke-dasharray:")
 }
