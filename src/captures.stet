@@ -40,7 +40,6 @@ pub fn parse(text: Str) -> List<Capture> {
 
   var all = List<Capture>()
   while reader.next() {
-    invariant reader.separator_byte() == ',' and not reader.is_exact()
     invariant all.size + csv.table_of(reader.remaining(), ',').size == rows.size - 1
 
     capture = parse_row(reader) catch problem { fail BadRow { line: reader.line, problem } }

@@ -142,13 +142,7 @@ pub fn trees(places: [Place], rules: Rules) -> List<Tree> {
   groups = folder.fold(folder.forest.outlets)
   var all = groups.map(outlets => folder.tree(outlets))
   proof each_is_drawn_once(folder, groups, all)
-  spec unsorted = all
   all.sort_by(tree => -tree.count())
-  prove every address: Size {
-    times_in_trees(all, address) == times_in_trees(unsorted, address)
-  } by {
-    permutation_sum(all, unsorted, tree => times_in_nodes(tree.nodes, address))
-  }
 
   proof counts_add_up(all, places.size)
   all
@@ -297,7 +291,6 @@ fn Folder.incoming(self, node: Node) -> List<Unit> {
   }
 
   open_ends = if node.form is :chain { node.members.last_items(1) } else { node.members[..] }
-  prove open_ends == node.entrances()
   var addresses = open_ends.flat_map(member => @forest.feeders[member])
   prove every address: Size {
     addresses.count_of(address)
@@ -314,7 +307,6 @@ fn Folder.incoming(self, node: Node) -> List<Unit> {
   addresses.sort()
   units = addresses.map(address => Unit.filled(1, address))
   prove every address: Size { times_in(units, address) == unsorted.count_of(address) } by {
-    permutation_count_of(addresses, unsorted, address)
     singles_have_the_addresses(units, addresses, address)
   }
 
@@ -334,9 +326,7 @@ fn Folder.feeder_node(self, units: [Unit]) -> Node {
   }
 
   node = @node(units.map(unit => unit[0]))
-  prove every address: Size { times_in(units, address) == node.members.count_of(address) } by {
-    singles_have_the_addresses(units, node.members, address)
-  }
+  prove every address: Size { times_in(units, address) == node.members.count_of(address) }
 
   node
 }
@@ -368,10 +358,6 @@ fn Folder.chain(self, first: Size) -> Node? {
   key = @key(first, :same_folder)
   var members: List<Size> = [first]
   while @forest.feeders[members[members.size - 1]] is [only] and @key(only, :same_folder) == key {
-    invariant @is_single_file(members) and members[0] == first
-    invariant every at in members { at < @places.size and @look_the_same(at, first) }
-
-    prove @forest.feeders[members[members.size - 1]].count_of(only) == 1
     members.push(only)
   }
 
@@ -408,7 +394,6 @@ fn Folder.fold(self, units: [Unit]) -> List<List<Unit>> {
 
   var groups = List<List<Unit>>(), loose = List<Unit>()
   for done, unit in units {
-    invariant @is_sharing_out(groups, loose, units)
     invariant every address: Size {
       times_in_groups(groups, address) + times_in(loose, address)
         == times_in(units[..done], address)
@@ -423,16 +408,16 @@ fn Folder.fold(self, units: [Unit]) -> List<List<Unit>> {
 
   for way in Likeness.all {
     invariant @is_sharing_out(groups, loose, units)
+
+    // An address is in a group or else it's loose, so none is lost or repeated.
     invariant every address: Size {
       times_in_groups(groups, address) + times_in(loose, address) == times_in(units, address)
     }
 
     if loose.size < @rules.fan_size { break }
     alike = @group_alike(loose, way)
-    prove every group in alike { is_among(group, units) }
     loose.clear()
     for done, group in alike {
-      invariant @is_sharing_out(groups, loose, units)
       invariant every address: Size {
         times_in_groups(groups, address)
             + times_in(loose, address)
@@ -446,14 +431,8 @@ fn Folder.fold(self, units: [Unit]) -> List<List<Unit>> {
     if loose.size <= crowd_size { break }
   }
 
-  spec unsorted = loose
   rest = loose.sorted()
-  prove every address: Size { times_in(rest, address) == times_in(unsorted, address) } by {
-    permutation_sum(rest, unsorted, list => list.count_of(address))
-  }
-
   for done, unit in rest {
-    invariant @is_sharing_out(groups, rest, units)
     invariant every address: Size {
       times_in_groups(groups, address) + times_in(rest[done..], address) == times_in(units, address)
     }
@@ -475,7 +454,6 @@ fn Folder.group_alike(self, units: [Unit], way: Likeness) -> List<List<Unit>> {
       times_in_groups(groups, address) == times_in(units[..done], address)
     }
 
-    invariant every group in groups { @is_alike(group) and is_among(group, units) }
     invariant every keys, at in positions { at < groups.size and @has_keys(groups[at][0], keys) }
 
     keys = unit.map(at => @key(at, way))

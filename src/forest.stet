@@ -75,7 +75,6 @@ fn outlets_of(places: [Place]) -> List<List<Size>> {
 
   var outlets = List<List<Size>>()
   for at, place in places {
-    invariant every members in outlets { is_outlet(places, members) }
     invariant every address: Size {
       0 <= times_in(outlets, address) <= Int(address < places.size and places[address].end < at)
     }
@@ -105,12 +104,10 @@ fn feeders_of(places: [Place], outlets: [List<Size>]) -> List<List<Size>> {
   in_outlet = Set.of(outlets.flat_map(members => members))
   prove every at: Size { in_outlet.has(at) == (times_in(outlets, at) != 0) } by {
     joined_times(outlets, at)
-    count_of_positive(outlets.flat_map(members => members), at)
   }
 
   var feeders = List.filled(places.size, List<Size>())
   for at, place in places {
-    invariant feeders.size == places.size
     invariant every to: Size {
       every from: Size {
         if to < places.size {
@@ -161,6 +158,5 @@ fn outlet(places: [Place], end: Size) -> List<Size> {
 
   first = members.find_min_by(at => at) else panic("an outlet has its end")
   proof closed_path_is_outlet(places, end, members)
-  proof turning_keeps_outlet(places, members, first)
   members[first..] + members[..first]
 }

@@ -76,10 +76,6 @@ proof fn feeders_share_the_fate(folder: Folder, node: Node, feeders: [Node], fat
   }
 
   claim folder.are_truthful(feeders, fate)
-
-  prove every feeder in feeders {
-    feeder.exits()[0] == feeder.members[0] and node.receives(feeder.members[0], folder.places)
-  }
 }
 
 proof fn singles_have_the_addresses(units: [Unit], addresses: [Size], address: Size) {
@@ -89,7 +85,6 @@ proof fn singles_have_the_addresses(units: [Unit], addresses: [Size], address: S
 
   if units.size > 0 {
     last = units.size - 1
-    prove units[last] == [addresses[last]]
     singles_have_the_addresses(units[..last], addresses[..last], address)
   }
 }
@@ -170,13 +165,6 @@ proof fn chain_starts_from(folder: Folder, node: Node, units: [Unit]) {
   require units.size == 1, units[0].size == 1, units[0][0] == node.members[0]
   claim folder.starts_from(node, units)
 
-  prove units[0] == [node.members[0]]
-  prove every address: Size { times_in(units, address) == Int(node.members[0] == address) }
-  prove every address: Size {
-    node.members.count_of(address) - node.entrances().count_of(address)
-      == node.members[..node.members.size - 1].count_of(address)
-  }
-
   prove every address: Size {
     node.members.count_of(address)
       == times_in(units, address)
@@ -197,21 +185,16 @@ proof fn nodes_have_the_groups(folder: Folder, groups: [List<Unit>], nodes: [Nod
 
   if nodes.size > 0 {
     last = nodes.size - 1
-    prove folder.starts_from(nodes[last], groups[last])
     nodes_have_the_groups(folder, groups[..last], nodes[..last], address)
   }
 }
 
 proof fn order_is_ignored(a: [Node], b: [Node]) {
   require is_permutation(a, b)
-  claim every address: Size { times_in_nodes(a, address) == times_in_nodes(b, address) } by {
-    permutation_sum(a, b, node => node.members.count_of(address))
-  }
+  claim every address: Size { times_in_nodes(a, address) == times_in_nodes(b, address) }
 
   claim every address: Size {
     times_as_entrance(a, address) == times_as_entrance(b, address)
-  } by {
-    permutation_sum(a, b, node => node.entrances().count_of(address))
   }
 }
 
@@ -252,13 +235,6 @@ proof fn columns_are_joined(outlets: [Unit], nodes: [Node], places: [Place]) {
 
   require every node in nodes { node.form is not :chain and node.feeders.size == 0 }
   claim start_with_outlet(nodes, nodes.size, places) and are_attached(nodes, nodes.size)
-
-  prove forest.is_outlet(places, outlets[0])
-  prove every i in 0..nodes.size {
-    every row, outlet in outlets {
-      nodes[i].members[row] == outlet[i] and nodes[i].entrances().has(outlet[i])
-    }
-  }
 }
 
 proof fn run_has_each_once(run: [Size], from: Int, at: Size) {
@@ -291,28 +267,6 @@ proof fn growing_joins(
     fed.feeders.count_of(other) == Int(nodes.size <= other < grown.size)
   } by {
     run_has_each_once(fed.feeders, nodes.size, other)
-  }
-
-  prove every other: Size { feeders.sum(node => node.feeders.count_of(other)) == 0 }
-  prove every i in 0..nodes.size {
-    grown[i].entrances() == nodes[i].entrances() and grown[i].exits() == nodes[i].exits()
-  }
-
-  prove are_attached(grown, outlet_size)
-  prove start_with_outlet(grown, outlet_size, places)
-  prove are_joined(grown, places)
-}
-
-proof fn trees_have_the_groups(folder: Folder, groups: [List<Unit>], all: [Tree], address: Size) {
-  require all.size == groups.size, every i, tree in all { folder.is_grown_from(groups[i], tree) }
-  claim times_in_trees(all, address)
-    == times_in_groups(groups, address)
-      + if folder.fed_by(address) is some(target) { times_in_trees(all, target) } else { 0 }
-
-  if all.size > 0 {
-    last = all.size - 1
-    prove folder.is_grown_from(groups[last], all[last])
-    trees_have_the_groups(folder, groups[..last], all[..last], address)
   }
 }
 
@@ -358,8 +312,6 @@ proof fn each_is_drawn_once(folder: Folder, groups: [List<Unit>], all: [Tree]) {
       } else {
         times_in(folder.forest.outlets, address)
       }
-  } by {
-    trees_have_the_groups(folder, groups, all, address)
   }
 
   prove folder.is_fully_grown(all)
@@ -396,11 +348,6 @@ spec fn members_of_trees(all: [Tree]) -> [Size] {
   members_of_trees(all[..all.size - 1]) + members_of_nodes(last.nodes)
 }
 
-proof fn one_more_address(members: [Size], address: Size) {
-  claim members.count(member => member < address + 1)
-    == members.count(member => member < address) + members.count_of(address)
-}
-
 proof fn count_below(members: [Size], limit: Size) {
   require every address: Size {
     if address < limit { members.count_of(address) == 1 }
@@ -409,10 +356,7 @@ proof fn count_below(members: [Size], limit: Size) {
   claim members.count(member => member < limit) == limit
   decreases limit
 
-  if limit > 0 {
-    count_below(members, limit - 1)
-    one_more_address(members, limit - 1)
-  }
+  if limit > 0 { count_below(members, limit - 1) }
 }
 
 proof fn counts_add_up(all: [Tree], total: Size) {

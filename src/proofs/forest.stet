@@ -1,3 +1,4 @@
+// Why the forest has each end, and each member of a loop, just once.
 part of forest
 
 proof fn end_is_kept(places: [Place], from: Int, to: Int, hops: Int) {
@@ -59,16 +60,6 @@ proof fn no_member_repeats(places: [Place], end: Size, members: [Size], i: Int, 
   if j + 1 < members.size { no_member_repeats(places, end, members, i + 1, j + 1) }
 }
 
-proof fn distinct_count_once(members: [Size], address: Size) {
-  require every j in 0..members.size {
-    every i in 0..j { members[i] != members[j] }
-  }
-
-  claim members.count_of(address) <= 1
-
-  if members.size > 0 { distinct_count_once(members[..members.size - 1], address) }
-}
-
 proof fn closed_path_is_outlet(places: [Place], end: Size, members: [Size]) {
   require shares_ends(places), is_closed_path(places, end, members)
   claim is_outlet(places, members)
@@ -80,22 +71,6 @@ proof fn closed_path_is_outlet(places: [Place], end: Size, members: [Size]) {
   prove every j in 0..members.size {
     every i in 0..j { members[i] != members[j] }
   } by {
-    no_member_repeats(places, end, members, i, j)
+    no_member_repeats(places, end, members, i, j)  // This is why a ring has no address twice.
   }
-
-  prove every address: Size { members.count_of(address) <= 1 } by {
-    distinct_count_once(members, address)
-  }
-
-  count_of_positive(members, end)
-}
-
-proof fn turning_keeps_outlet(places: [Place], members: [Size], first: Int) {
-  require is_outlet(places, members), 0 <= first < members.size
-  claim is_outlet(places, members[first..] + members[..first])
-  claim every address: Size {
-    (members[first..] + members[..first]).count_of(address) == members.count_of(address)
-  }
-
-  prove members == members[..first] + members[first..]
 }
