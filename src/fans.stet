@@ -38,7 +38,12 @@ pub data Node {
 // The first `outlet_size` nodes are what the tree drains into: one end, or a loop in its order.
 pub data Tree { fate: Fate, outlet_size: Size, nodes: List<Node> }
 
-pub fn Tree.count(self) -> Int { @nodes.sum(node => node.members.size) }
+pub fn Tree.count(self) -> Int {
+  // This ties the number on a card to the sum that `trees` claims.
+  claim result == @nodes.sum(node => node.members.size)
+
+  @nodes.sum(node => node.members.size)
+}
 
 spec fn times_in_nodes(nodes: [Node], address: Size) -> Int {
   nodes.sum(node => node.members.count_of(address))
