@@ -15,7 +15,7 @@
 6. A row that can't be read is reported, and never skipped or guessed at.
 
 ## Other rules
-- Two spellings are one address if they differ only in the case of the scheme or host, a default port, a fragment, `.` and `..` segments, or a missing `/` after the host. `http` and `https`, `www.`, a trailing slash and percent escapes all make different addresses.
+- Two spellings are one address if they differ only in the case of the scheme or host, a default port, a fragment, `.` and `..` segments, or a missing `/` after the host. `http` and `https`, `www.`, a trailing slash and percent escapes all make different addresses, except that `%2e` counts as a dot in a `.` or `..` segment. Only ASCII letters lose their case in a host.
 - Spaces, quotes, angle brackets, backslashes and non-ASCII characters in an address are percent-encoded, and shown that way.
 - A location counts only on a 3xx row other than 304. A location of `-` is empty.
 - The first bad row stops the run, even if it's dated after the chosen day. A status outside 200 to 599 is bad.

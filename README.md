@@ -36,12 +36,20 @@ A UTF-8 CSV file, or `-` for standard input. Rows and columns may be in any orde
 
 ## What's proved, and what isn't
 
-Proved, for any captures once they've been read:
-- Every address that the captures name is considered exactly once, and uses its latest capture on or before the day.
-- An address with no capture by that day is unknown. Nothing is a dead end unless the capture at its end shows an error.
-- Following the redirects always finishes. It gives each address an end that they really lead to, and never stops short. An address has the same fate as its target.
-- The years between two dates are counted as an age is.
+Proved, for any run that finishes:
+- If a file is accepted, it gives as many captures as it has CSV rows after its header, and none of them failed to be read.
+- Every address that the captures name is considered exactly once, and uses its latest capture on or before the day. Of two at the same instant, it uses the later row.
+- Following the redirects always finishes. It gives each address an end that they really lead to, and never stops short.
+- Each address has just the fate that the table above gives it. So one with no capture by that day is unknown, and never dead.
+- Every address is in the trees exactly once, in a tree of its own fate. So their counts add up to the number of distinct addresses.
+- Every branch of a tree is attached once, and every branch, chain and ring follows its addresses' redirects.
+- In the trees, a hop is marked just when both of its ends have a capture and those are at least `--gap-years` apart, even in a fan, a chain or a ring. Years are counted as an age is.
 
-Checked on every run that draws: the trees' counts add up to the number of distinct addresses.
+Apart from the first, the proofs start from the captures once they've been read, and stop at the trees before they're drawn. They don't show that building the trees finishes, or that nothing panics.
 
-Only tested: reading the file and spelling its addresses, breaking ties, the rest of which end gets which fate, which hops are marked, folding, the layout, and the SVG and CSV that are written. The fates are compared with a simple model, and the built program is run on up to 200,000 addresses.
+Only tested:
+- **Reading:** that good rows are accepted and bad ones refused, what their cells mean, and which spellings are one address. A sample file is damaged at every position.
+- **The list:** every column is compared with a model, on generated files with times of day, offsets and several spellings.
+- **Folding:** which addresses count as similar, and that those in a fan share their status.
+- **The picture:** its layout, labels and SVG. Generated pictures are read back, and each address, count, line, arrow and mark is compared with the captures.
+- **The command:** its options, exit codes and saving. The built program is run on up to 200,000 addresses.
