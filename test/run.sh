@@ -26,6 +26,10 @@ END
 expect_exit 0 "$PROGRAM" in --on 2005-01-01 --list -o saved
 expect_text saved 'http://a.org/old,page,http://a.org/new'
 
+# The shell opens the captures here, so the command never sees their name.
+expect_exit 2 "$PROGRAM" - --on 2005-01-01 -o in < in
+expect_text in 'url,timestamp,status,location'
+
 expect_exit 2 "$PROGRAM" missing --on 2005-01-01
 expect_text err 'no such file or folder'
 
