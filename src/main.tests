@@ -1,5 +1,7 @@
 // These tests run the real main on a simulated machine.
-import server/scenarios { CommandResult, check_all_or_nothing, read_file, run_command, write_file }
+import server/scenarios {
+  CommandResult, check_all_or_nothing, read_file, read_file_bytes, run_command, write_file,
+}
 import ./model { Date, Visit, check_list }
 
 const header = "url,timestamp,status,location\n"
@@ -71,6 +73,36 @@ test "bad arguments are refused, and the captures are never overwritten" with sc
       == refusal(2, "--out would overwrite the captures")
     expect read_file("in") == site
     expect run_command("in --on 2005-01-01 -o no/out").exit_code == 3
+  })
+}
+
+test "a file of captures is never overwritten, however the input arrives" with scenarios {
+  kept = each(
+    site,
+    "\u{feff}Status, URL,note,Location,Timestamp\r\n200,http://a.org/,hi,,2001-02-03\r\n",
+    "\n\"a note\non two lines\",{header},http://a.org/,2001-02-03,200,",
+    "{site}\na bad \"row",
+  )
+  (source, format) = (each("kept", "-", "in"), each("", " --list"))
+  with_tool(() => {
+    // The second ending isn't UTF-8, as in a file that's converted on its way in.
+    for contents in [concat([kept]), concat([kept, [u8(0xe9)]])] {
+      write_file("kept", contents)
+      expect run_command("{source} --on 2005-01-01 -o kept{format}", input: site)
+        == refusal(2, "--out would overwrite the captures")
+      expect read_file_bytes("kept") == contents
+    }
+  })
+}
+
+test "an earlier output, or any other file, is replaced" with scenarios {
+  with_tool(() => {
+    picture = run_command("in --on 2005-01-01").stdout
+    for contents in [picture, site_table, "", "\"", "url,status\n"] {
+      write_file("out", contents)
+      expect run_command("in --on 2005-01-01 --list -o out") == CommandResult {}
+      expect read_file("out") == site_table
+    }
   })
 }
 
