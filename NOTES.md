@@ -28,4 +28,4 @@
 - Similar addresses that forward to each other in single file are folded into a chain, unless they're in a loop.
 - A label longer than 56 characters loses its middle, and a tooltip lists at most 20 addresses.
 - For an address that drains into a loop, `ends_at` in the list is one member of that loop, and the same one for all of them.
-- `-o` refuses to overwrite the file of captures that the command names.
+- `-o` refuses to overwrite any file whose first row names the four columns of captures, or a file that it can't read to find out.

@@ -31,7 +31,7 @@ pub fn parse(text: Str) -> List<Capture> {
 
   var reader = csv.named_reader(text, ',')
   proof csv.table_splits_at_first_record(reader.names, csv.without_bom(text, true), ',')
-  reader.rename_columns(name => name.trim().lower_ascii())
+  reader.rename_columns(column_name)
   if not columns.all(column => reader.names.has(column)) {
     fail BadRow { line: reader.line, problem: :bad_header }
   }
@@ -48,6 +48,15 @@ pub fn parse(text: Str) -> List<Capture> {
 
   all
 }
+
+// Whether the text starts as a file of captures does, whatever its rows are like.
+pub fn has_header(text: Str) -> Bool {
+  var reader = csv.reader(text, ',')
+  has_row = reader.next() catch _ { return false }
+  has_row and columns.all(column => reader.row.any(name => column_name(name) == column))
+}
+
+fn column_name(written: Str) -> Text { written.trim().lower_ascii() }
 
 fn parse_row(row: csv.Reader) -> Capture {
   if row.row.any(hides_row) { fail Problem.hidden_row }

@@ -49,20 +49,25 @@ fn read_captures(file: cli.FileOrDash) -> List<captures.Capture> {
   }
 }
 
-fn refuse_to_overwrite_captures(options: Options) {
-  input = options.file.path() else return
-  out = options.out else return
-  is_same = io.is_same_file(input, out.path()) catch e {
-    fail Failure { trouble: :bad_arguments, message: "{e}" }
+// This looks inside the file, since captures that are piped in have no name to compare with it.
+fn holds_captures(path: Path) -> Bool {
+  io.stat(path) is some(stat)
+    and stat.kind is :file
+    and captures.has_header(io.read(path).utf8_lossy())
+}
+
+fn refuse_to_overwrite_captures(out: Path) {
+  is_captures = holds_captures(out) catch e {
+    fail Failure { trouble: :output_lost, message: "couldn't check the output file: {e}" }
   }
 
-  if is_same {
+  if is_captures {
     fail Failure { trouble: :bad_arguments, message: "--out would overwrite the captures" }
   }
 }
 
 fn run(options: Options) {
-  refuse_to_overwrite_captures(options)
+  if options.out is some(out) { refuse_to_overwrite_captures(out.path()) }
   places = fates.on_day(read_captures(options.file), options.day)
   rules = fans.Rules { fan_size: options.fan_size, gap_years: options.gap_years }
   output = if options.list { listing.text(places) } else { picture.svg(places, options.day, rules) }
