@@ -126,6 +126,24 @@ test "two stray quotes can't hide a row" {
   ) fails BadRow { line: 1, problem: :hidden_row }
 }
 
+test "nor can they hide a row that has a mistake" {
+  expect parse(
+    "url,timestamp,status,location,note\nhttp://a.org/x,2001-02-03,200,,\"\nhttp://a.org/x,2002-02-03 10:00,404,,\""
+  ) fails BadRow { line: 2, problem: :hidden_row }
+}
+
+test "an address of several lines is refused" {
+  expect parse_rows("\"http://a.org/x\nhttp://a.org/y\",2001-02-03,200,") fails BadRow {
+    line: 2,
+    problem: :bad_url,
+  }
+
+  expect parse_rows("http://a.org/,2001-02-03,301,\"/x\n/y\"") fails BadRow {
+    line: 2,
+    problem: :bad_location,
+  }
+}
+
 test "a note may have several lines" {
   note = each("seen on\n2001-02-03", "see also,\nhttp://b.org/", "http://b.org/,2001-02-03")
   expect parse("url,timestamp,status,location,note\nhttp://a.org/,2001-02-03,200,,\"{note}\"")
