@@ -43,3 +43,8 @@ test "an address is printable ASCII, and reads back as itself" (location: Text) 
     expect resolve("", address) == address
   }
 }
+
+test "no address spans two lines" (before: Text, after: Text) {
+  text = "http://a.org/{before}{each("\n", "\r")}{after}x"
+  expect parse(text) is none and resolve("http://a.org/", text) is none
+}

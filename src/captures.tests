@@ -1,3 +1,4 @@
+import random
 import ./helpers { answer, date, redirect }
 
 fn parse_rows(rows: Str) -> List<Capture> { parse("url,timestamp,status,location\n{rows}") }
@@ -130,6 +131,32 @@ test "nor can they hide a row that has a mistake" {
   expect parse(
     "url,timestamp,status,location,note\nhttp://a.org/x,2001-02-03,200,,\"\nhttp://a.org/x,2002-02-03 10:00,404,,\""
   ) fails BadRow { line: 2, problem: :hidden_row }
+}
+
+// Each column has a name, a sound value and a faulty one.
+const sample_columns: [(Str, Str, Str); 5] = [
+  ("url", "http://a.org/x", "a.org/x"),
+  ("timestamp", "2001-02-03", "3 Feb 2001"),
+  ("status", "301", "-"),
+  ("location", "/y", "http://"),
+  ("note", "seen", ""),
+]
+
+test "stray quotes are refused in any column and order, even beside a faulty cell" (seed: u64) {
+  var order = sample_columns, rng = random.new(seed)
+  rng.shuffle(edit order)
+  header = order.map(column => column.0).join(",")
+  (row_count, line_end) = (2 + rng.below(3), if rng.below(2) == 0 { "\n" } else { "\r\n" })
+  for quoted in 0..order.size {
+    for faulty in 0..order.size {
+      var rows = List.filled(row_count, order.map(column => "{column.1}"))
+      rows[rng.below(row_count)][faulty] = order[faulty].2
+      rows[0][quoted].insert(0, "\"")
+      rows[row_count - 1][quoted].add("\"")
+      lines = [header] + rows.map(cells => cells.join(","))
+      expect parse(lines.join(line_end)) fails BadRow { line: 2, .. }
+    }
+  }
 }
 
 test "an address of several lines is refused" {
