@@ -19,7 +19,7 @@
 - Spaces, quotes, angle brackets, backslashes and non-ASCII characters in an address are percent-encoded, and shown that way.
 - A location counts only on a 3xx row other than 304. A location of `-` is empty.
 - The first bad row stops the run, even if it's dated after the chosen day. A status outside 200 to 599 is bad.
-- A quoted cell may have several lines, but it's refused if one piece of it, between commas or line breaks, is a whole address and another is a timestamp. Two stray quotes would otherwise hide the rows between them.
+- A quoted cell may have several lines, but it's refused if its pieces, between commas or line breaks, include two of these: a whole address, a timestamp and a status. Two stray quotes would otherwise hide the rows between them. A url or a redirect's location can't have several lines.
 - Times are compared to the microsecond, and a leap second counts as the last instant of its day.
 - A hop to an address with no capture by that day is never marked.
 - Addresses are similar if they're on one site and have the same folder and file type, or the same path and a query, whatever their numbers. While more than 8 are left unfolded in one place, those in the same top folder are folded too, and then those on the same site.

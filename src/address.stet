@@ -16,7 +16,10 @@ pub fn parse(text: Str) -> Text? {
 
 // Reads a redirect's location, which may be relative to the address `base`.
 pub fn resolve(base: Str, location: Str) -> Text? {
-  whole = try url.resolve_as_written(base, escaped(location.trim()))
+  written = location.trim()
+  if written.has('\n') or written.has('\r') { return none }  // No request or header can hold one.
+
+  whole = try url.resolve_as_written(base, escaped(written))
   parts = try Url.raw_parts(whole)
   scheme = (try parts.scheme).lower_ascii()
   query = if parts.query is some(given) { "?{given}" } else { "" }

@@ -63,8 +63,7 @@ fn parse_row(row: csv.Reader) -> Capture {
 
   source = address.parse(cell(row, "url")) else fail Problem.bad_url
   made = parse_timestamp(cell(row, "timestamp")) else fail Problem.bad_timestamp
-  number = cell(row, "status").parse_digits(10) else fail Problem.bad_status
-  status = Status.of(number) else fail Problem.bad_status
+  status = parse_status(cell(row, "status")) else fail Problem.bad_status
 
   // Archive indexes write a dash for an empty field.
   location = cell(row, "location")
@@ -77,12 +76,15 @@ fn parse_row(row: csv.Reader) -> Capture {
 }
 
 // Two stray quotes in one column are valid CSV, and make one cell of all that's between them. That
-// includes a row's url and timestamp, which tells it from a note of several lines.
+// includes a row's url, timestamp and status, which tells it from a note of several lines. Two of
+// them are enough, since the hidden row may have a mistake of its own.
 fn hides_row(text: Text) -> Bool {
   if not text.has('\n') { return false }
   pieces = text.split_in(cell_ends).list()
-  pieces.any(piece => address.parse(piece) is not none)
-    and pieces.any(piece => parse_timestamp(piece.trim()) is not none)
+  has_url = pieces.any(piece => address.parse(piece) is not none)
+  has_timestamp = pieces.any(piece => parse_timestamp(piece.trim()) is not none)
+  has_status = pieces.any(piece => parse_status(piece.trim()) is not none)
+  Int(has_url) + Int(has_timestamp) + Int(has_status) >= 2
 }
 
 fn cell(row: csv.Reader, column: Str) -> Str {
@@ -91,6 +93,8 @@ fn cell(row: csv.Reader, column: Str) -> Str {
 
 // 304 Not Modified says that the page is still there.
 pub fn is_redirect(status: Status) -> Bool { 300 <= status < 400 and status != 304 }
+
+fn parse_status(text: Str) -> Status? { Status.of(try text.parse_digits(10)) }
 
 fn parse_timestamp(text: Str) -> Moment? {
   if time.Date.parse(text) is some(day) { return day.start_of_day() }
