@@ -15,6 +15,11 @@ test "columns are found by name, as a spreadsheet writes them" {
   expect parse(text) == [answer("/a,b", "2001-02-03", 200)]
 }
 
+test "other columns are ignored, even if two have one name" {
+  expect parse("url,timestamp,status,location,note,note\nhttp://a.org/,2001-02-03,200,,a,b")
+    == [answer("/", "2001-02-03", 200)]
+}
+
 test "each form of timestamp is read as UTC" {
   timestamp = each("20010203230405", "2001-02-03T23:04:05Z", "2001-02-04T01:04:05+02:00")
   expect parse_rows("http://a.org/,{timestamp},200,")[0].made == Moment.from_seconds(981_241_445)
