@@ -20,6 +20,32 @@ test "other columns are ignored, even if two have one name" {
     == [answer("/", "2001-02-03", 200)]
 }
 
+// Few names, so that they often repeat.
+table Extra | heading: Str {
+  note      | "note"
+  shouted   | " NOTE"
+  unnamed   | ""
+  blank     | " "
+  similar   | "urls"
+}
+
+test "extra columns never change what's read" (extras: List<(Extra, u8)>) {
+  var names: List<Text> = ["url", "timestamp", "status", "location"]
+  var cells: List<Text> = ["http://a.org/x", "2001-02-03", "301", "/y"]
+  for (extra, position) in extras {
+    at = Int(position) % (names.size + 1)
+    names.insert(at, extra.heading)
+    cells.insert(at, "http://b.org/")
+  }
+
+  expect parse("{names.join(",")}\n{cells.join(",")}") == [redirect("/x", "2001-02-03", "/y")]
+}
+
+test "a column that's read can't be named twice" {
+  name = each("url", " Timestamp", "STATUS", "location")
+  expect parse("url,timestamp,status,location,{name}\n") fails _
+}
+
 test "each form of timestamp is read as UTC" {
   timestamp = each("20010203230405", "2001-02-03T23:04:05Z", "2001-02-04T01:04:05+02:00")
   expect parse_rows("http://a.org/,{timestamp},200,")[0].made == Moment.from_seconds(981_241_445)
