@@ -10,6 +10,7 @@ pub data Capture { address: Text, made: Moment, status: Status, target: Text? = 
 
 pub table Problem | message: Str {
   bad_header      | "the first row must name the columns url, timestamp, status and location"
+  repeated_column | "only one column each can be named url, timestamp, status and location"
   bad_url         | "the url must be a whole address, such as http://example.org/news"
   bad_timestamp   | "the timestamp must be like 2009-03-01, 20090301142500 or 2009-03-01T14:25:00Z"
   bad_status      | "the status must be a number from 200 to 599"
@@ -29,20 +30,23 @@ pub fn parse(text: Str) -> List<Capture> {
   claim if succeeds { result.size == rows.size - 1 }
   claim if succeeds { parse_row never failed }
 
-  var reader = csv.named_reader(text, ',')
-  proof csv.table_splits_at_first_record(reader.names, csv.without_bom(text, true), ',')
-  reader.rename_columns(column_name)
-  if not columns.all(column => reader.names.has(column)) {
-    fail BadRow { line: reader.line, problem: :bad_header }
-  }
-
-  if reader.names.any(hides_row) { fail BadRow { line: reader.line, problem: :hidden_row } }
+  // This isn't a `named_reader`, which would refuse two ignored columns that have one name.
+  var reader = csv.reader(text, ',')
+  if not reader.next() { fail BadRow { line: reader.line, problem: :bad_header } }
+  names = parse_header(reader.row) catch problem { fail BadRow { line: reader.line, problem } }
 
   var all = List<Capture>()
   while reader.next() {
     invariant all.size + csv.table_of(reader.remaining(), ',').size == rows.size - 1
 
-    capture = parse_row(reader) catch problem { fail BadRow { line: reader.line, problem } }
+    if reader.row.size != names.size {
+      fail csv.ParseError { line: reader.line, kind: :wrong_cell_count }
+    }
+
+    capture = parse_row(reader.row, names) catch problem {
+      fail BadRow { line: reader.line, problem }
+    }
+
     all.push(capture)
   }
 
@@ -53,20 +57,30 @@ pub fn parse(text: Str) -> List<Capture> {
 pub fn has_header(text: Str) -> Bool {
   var reader = csv.reader(text, ',')
   has_row = reader.next() catch _ { return false }
-  has_row and columns.all(column => reader.row.any(name => column_name(name) == column))
+  has_row and has_columns(column_names(reader.row))
 }
 
-fn column_name(written: Str) -> Text { written.trim().lower_ascii() }
+fn column_names(header: [Text]) -> List<Text> { header.map(name => name.trim().lower_ascii()) }
 
-fn parse_row(row: csv.Reader) -> Capture {
-  if row.row.any(hides_row) { fail Problem.hidden_row }
+fn has_columns(names: [Text]) -> Bool { columns.all(column => names.has(column)) }
 
-  source = address.parse(cell(row, "url")) else fail Problem.bad_url
-  made = parse_timestamp(cell(row, "timestamp")) else fail Problem.bad_timestamp
-  status = parse_status(cell(row, "status")) else fail Problem.bad_status
+fn parse_header(row: [Text]) -> List<Text> {
+  names = column_names(row)
+  if not has_columns(names) { fail Problem.bad_header }
+  if columns.any(column => names.count(name => name == column) > 1) { fail Problem.repeated_column }
+  if row.any(hides_row) { fail Problem.hidden_row }
+  names
+}
+
+fn parse_row(row: [Text], names: [Text]) -> Capture {
+  if row.any(hides_row) { fail Problem.hidden_row }
+
+  source = address.parse(cell(row, names, "url")) else fail Problem.bad_url
+  made = parse_timestamp(cell(row, names, "timestamp")) else fail Problem.bad_timestamp
+  status = parse_status(cell(row, names, "status")) else fail Problem.bad_status
 
   // Archive indexes write a dash for an empty field.
-  location = cell(row, "location")
+  location = cell(row, names, "location")
   if not is_redirect(status) or location is "" | "-" {
     return Capture { address: source, made, status }
   }
@@ -87,8 +101,8 @@ fn hides_row(text: Text) -> Bool {
   Int(has_url) + Int(has_timestamp) + Int(has_status) >= 2
 }
 
-fn cell(row: csv.Reader, column: Str) -> Str {
-  (row.get(column) else panic("the header was checked")).trim()
+fn cell(row: [Text], names: [Text], column: Str) -> Str {
+  row[names.find(column) else panic("the header was checked")].trim()
 }
 
 // 304 Not Modified says that the page is still there.

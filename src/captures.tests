@@ -43,7 +43,10 @@ test "extra columns never change what's read" (extras: List<(Extra, u8)>) {
 
 test "a column that's read can't be named twice" {
   name = each("url", " Timestamp", "STATUS", "location")
-  expect parse("url,timestamp,status,location,{name}\n") fails _
+  expect parse("url,timestamp,status,location,{name}\n") fails BadRow {
+    line: 1,
+    problem: :repeated_column,
+  }
 }
 
 test "each form of timestamp is read as UTC" {
@@ -72,6 +75,7 @@ test "a bad row is refused, with its line" {
 
 expect parse(each("", "url,timestamp,status\n")) fails BadRow { line: 1, problem: :bad_header }
 expect parse_rows("http://a.org/,2001-02-03") fails csv.ParseError { line: 2, .. }
+expect parse_rows("http://a.org/,2001-02-03,301,/a,b") fails csv.ParseError { line: 2, .. }
 
 fn is_spelling_of(written: Str, made: Moment) -> Bool {
   full = time.Timestamp.of(made).format_fixed(0)
