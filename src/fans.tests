@@ -48,6 +48,12 @@ test "an address that drains ten others keeps its name" {
     == ["/new/hub 1, /x/* 10", "/new/* 3, /old/* 3"]
 }
 
+test "so does a loop's member, since all that enter the loop drain through it" {
+  loops = redirects(3, "/x/N", "/y/N") + redirects(3, "/y/N", "/x/N")
+  all = loops + redirects(9, "/in/N", "/x/0") + redirects(9, "/on/N", "/y/0")
+  expect outline(all)[0] == "/x/0 1, /y/0 1, /in/* 9, /on/* 9"
+}
+
 test "only a crowd is folded by a looser likeness" {
   crowd = "abcdefghi".char_list().map(folder => redirect("/x/{folder}/index", day, "/"))
   expect outline(crowd) == ["/ 1, /x/*/index 9"]
