@@ -77,6 +77,22 @@ test "a chain stops at a side branch and at a marked hop" {
     == ["/month/0 1, /month/* 3, /month/4 1!"]
 }
 
+// How many other addresses pass through this one, found by following each of them.
+fn drained_through(places: [Place], address: Size) -> Int {
+  var count = 0
+  for start in 0..places.size {
+    var here = start
+    for _ in places {
+      if here == address { break }
+      here = places[here].entry.next else break
+    }
+
+    if here == address and start != address { count += 1 }
+  }
+
+  count
+}
+
 fn check_trees(all: [Capture], on: time.Date, rules: Rules) {
   places = fates.on_day(all, on)
   var drawn = List<Size>()
@@ -91,6 +107,7 @@ fn check_trees(all: [Capture], on: time.Date, rules: Rules) {
       for i, member in node.members {
         place = places[member]
         expect place.fate == tree.fate
+        if node.form is :fan { expect drained_through(places, member) < 10 }
         expect node.is_marked == ((gap_on(all, place.entry.address, on) else 0) >= rules.gap_years)
         expect capture_on(all, place.entry.address, on)?.status
           == capture_on(all, places[node.members[0]].entry.address, on)?.status
@@ -129,5 +146,23 @@ test "the same holds when every address has been captured" (
 test "the same holds when whole folders have moved" (site: Site) {
   for size in 2..=3 {
     check_trees(site.captures(), date("2005-06-01"), Rules { fan_size: size, gap_years: size - 1 })
+  }
+}
+
+type Entering = Int where 0 <= it <= 6
+
+test "the same holds for similar loops, which fold unless they're busy" (entering: [Entering; 3]) {
+  for size in 1..=12 {
+    var all = List<Capture>()
+    for at in 0..size {
+      (folder, onward) = ("x".repeat(at + 1), "x".repeat((at + 1) % size + 1))
+      all.append(redirects(2, "/{folder}/N", "/{onward}/N"))
+      all.append(redirects(entering.get(at) else 0, "/into/{folder}/N", "/{folder}/0"))
+    }
+
+    rules = Rules { fan_size: 2, gap_years: 2 }
+    check_trees(all, date(day), rules)
+    others = size - 1 + entering.first_items(size).sum()
+    expect trees(fates.on_day(all, date(day)), rules).size == if others < 10 { 1 } else { 2 }
   }
 }
