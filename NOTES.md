@@ -23,7 +23,7 @@
 - Times are compared to the microsecond, and a leap second counts as the last instant of its day.
 - A hop to an address with no capture by that day is never marked.
 - Addresses are similar if they're on one site and have the same folder and file type, or the same path and a query, whatever their numbers. While more than 8 are left unfolded in one place, those in the same top folder are folded too, and then those on the same site.
-- The addresses in a fan share their fate, status and mark. An address that 10 or more others drain through is never put in a fan.
+- The addresses in a fan share their fate, status and mark. An address that 10 or more others drain through is never put in a fan, though it may be in a chain. All that are in a loop, or enter it, drain through each of its members.
 - Similar ends, and similar loops, are folded into one tree. A branch that points at a fan forwards to one of its addresses, and its tooltip and `--list` say which.
 - Similar addresses that forward to each other in single file are folded into a chain, unless they're in a loop.
 - A label longer than 56 characters loses its middle, and a tooltip lists at most 20 addresses.

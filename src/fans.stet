@@ -392,6 +392,11 @@ spec fn Folder.is_alike(self, units: [Unit]) -> Bool {
   }
 }
 
+// Each member of a loop has the others upstream of it, and all that drain into any of them.
+fn Folder.is_hub(self, unit: [Size]) -> Bool {
+  unit.size - 1 + unit.sum(at => @forest.upstream[at]) >= hub_size
+}
+
 // Puts each unit in one group, which is a fan or else has only that unit.
 fn Folder.fold(self, units: [Unit]) -> List<List<Unit>> {
   claim every address: Size { times_in_groups(result, address) == times_in(units, address) }
@@ -404,11 +409,7 @@ fn Folder.fold(self, units: [Unit]) -> List<List<Unit>> {
         == times_in(units[..done], address)
     }
 
-    if unit.any(at => @forest.upstream[at] >= hub_size) {
-      groups.push([unit])
-    } else {
-      loose.push(unit)
-    }
+    if @is_hub(unit) { groups.push([unit]) } else { loose.push(unit) }
   }
 
   for way in Likeness.all {
