@@ -237,3 +237,19 @@ test "so does every small ring, alone or folded, whichever of its members are ol
 test "the style shows a marked hop as dashed" {
   expect draw([]).contains(".marked .hop \{ stroke-dasharray:")
 }
+
+// In a browser, the legend's letters take a little under 7 pixels each.
+fn check_legend_fits(gap_years: fans.GapYears) {
+  sheet = reading.parse(svg([], date(day), Rules { fan_size: 2, gap_years }))
+  [_, _, _, contents] =
+    sheet.children else panic("a sheet has a title, a style, paper and contents")
+  [_, _, _, legend] = contents.children else panic("an empty sheet ends with its legend")
+  expect legend.children.size == 5
+  for key in legend.children {
+    words = key.find("note")[0]
+    left = contents.position().0 + key.position().0 + words.numbers("x")[0]
+    expect left + 7 * words.text.size <= sheet.numbers("width")[0]
+  }
+}
+
+test "the legend isn't cut off" { check_legend_fits(10) }

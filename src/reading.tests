@@ -33,12 +33,12 @@ pub fn Element.find(self, class: Str) -> List<Element> {
 
 pub type Point = (Int, Int)
 
-fn Element.numbers(self, attribute: Str) -> List<Int> {
+pub fn Element.numbers(self, attribute: Str) -> List<Int> {
   value = @get(attribute) else panic("an attribute is missing")
   value.bytes.split_where(byte => byte is not '0'..='9' | '-').filter_map(word => word.to_int())
 }
 
-fn Element.position(self) -> Point {
+pub fn Element.position(self) -> Point {
   [x, y] = @numbers("transform") else panic("it wasn't moved")
   (x, y)
 }
