@@ -253,3 +253,7 @@ fn check_legend_fits(gap_years: fans.GapYears) {
 }
 
 test "the legend isn't cut off" { check_legend_fits(10) }
+
+test "nor is it with any number of years" (gap_years: fans.GapYears) {
+  check_legend_fits(gap_years)
+}
