@@ -10,7 +10,6 @@ import ./shapes { moved }
 
 const style: Html = embed "style.html"
 const margin = 32
-const min_width = 1240
 const top_height = 176
 const section_heading_height = 54
 
@@ -35,7 +34,8 @@ pub fn svg(places: [Place], day: time.Date, rules: Rules) -> Text {
 
   home = labels.home(places)
   sections = sections_of(fans.trees(places, rules), places, home else "")
-  width = sheet_width(sections)
+  (keys, legend_width) = legend(rules)
+  width = sheet_width(sections, legend_width)
 
   var body: Html = "", y = top_height
   for section in sections {
@@ -65,7 +65,7 @@ pub fn svg(places: [Place], day: time.Date, rules: Rules) -> Text {
     <g transform='translate({margin} 0)'>
     <text class='headline' y='56'>{headline}</text><text class='note' y='82'>{note}</text>
     {moved(0, 100, shares(sections, places.size, width))}
-    {moved(0, 152, legend(rules))}
+    {moved(0, 152, keys)}
     {body}</g></svg>
 
     """
@@ -85,9 +85,10 @@ fn sections_of(trees: [Tree], places: [Place], home: Str) -> List<Section> {
   sections
 }
 
-// Wide enough for every card, and for a great many to make a square and not a ribbon.
-fn sheet_width(sections: [Section]) -> Int {
-  var widest = min_width, area = 0
+// Wide enough for the legend and every card, and for a great many to make a square and not a
+// ribbon.
+fn sheet_width(sections: [Section], legend_width: Int) -> Int {
+  var widest = legend_width, area = 0
   for section in sections {
     for one in section.cards {
       widest = max(widest, one.width)
@@ -120,7 +121,8 @@ fn shares(sections: [Section], total: Int, width: Int) -> Html {
   out
 }
 
-fn legend(rules: Rules) -> Html {
+// Returns the legend and its width.
+fn legend(rules: Rules) -> (Html, Int) {
   hop: Html = "<path class='hop' stroke-width='2' d='M0 0H40'/>{moved(40, 0, shapes.arrow(0, 2.0))}"
   marked: Html = "<g class='marked'>{hop}</g>"
   keys: List<(Html, Text)> = [
@@ -131,11 +133,12 @@ fn legend(rules: Rules) -> Html {
     (marked, "joins captures made {rules.gap_years.with_noun("year", "years")} or more apart"),
   ]
 
-  var out: Html = "", x = 0
+  var out: Html = "", x = 0, right = 0
   for (shape, meaning) in keys {
     out.add(moved(x, 0, "{shape}<text class='note' x='54' y='5'>{meaning}</text>"))
-    x += 90 + 7 * meaning.size
+    right = x + 54 + 7 * meaning.size
+    x = right + 36
   }
 
-  out
+  (out, right)
 }
