@@ -5,6 +5,11 @@
 - **Which capture wins a tie?** Of two captures of one address at the same instant, the later row is used. A date with no time means midnight, so two such rows for one day tie.
 - **How far is "years apart"?** Two whole calendar years or more, in either direction, unless the user says otherwise.
 - **Is every error a dead end?** Any status from 400 up is, even a 403 or a 503 that may have passed. The status is shown, so that the reader can judge.
+- **Is a redirect that only corrects a spelling a loop?** If `http://a.org:80/y` or `http://a.org/x/%2e%2e/y` redirects to `http://a.org/y`, that's one address redirecting to itself. When that capture is the latest, a working page is drawn as a loop. Such captures could be passed over, but then an address wouldn't always use its latest.
+- **Should more spellings be one address?** `münchen.de`, `MÜNCHEN.de` and `xn--mnchen-3ya.de` are three hosts here. `%c3%a9` isn't `é`, and `\` isn't `/`. So a redirect can end at "never captured" when the page was captured under another spelling. Merging them would mend that, and make more of the loops above.
+- **Should a server's broken location stop the run?** `http:/b`, `///b` and `12:30.html` do, though a browser follows them. They could be drawn as unknown, like a redirect with no location.
+- **Must a captured url be on the web?** `file:///x` and `http://a b.org/` are accepted, and counted as addresses. They could be refused.
+- **May a note have several lines?** It may, so stray quotes are found by a guess, given below. That refuses a real note with an address and a date on lines of their own. It misses a row hidden in an ignored column if two of its url, timestamp and status are bad. Refusing every cell of several lines would leave no doubt.
 
 ## Rules that must always hold
 1. Each address is judged by its latest capture on or before the day I chose, and never by a later one.

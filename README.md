@@ -11,7 +11,7 @@
 | Option | Meaning |
 |-|-|
 | `--on DAY` | The day to examine, as YYYY-MM-DD. Days are in UTC. |
-| `-o FILE` | Save to this file, and don't print. |
+| `-o FILE` | Save to this file, and don't print. A file of captures is never overwritten. |
 | `--gap-years N` | Mark hops whose captures are at least N years apart (2 by default). |
 | `--fan-size N` | Fold similar addresses when there are at least N (5 by default). |
 | `--list` | List every address and its fate as CSV, in place of the picture. |
@@ -50,6 +50,6 @@ Apart from the first, the proofs start from the captures once they've been read,
 Only tested:
 - **Reading:** that good rows are accepted and bad ones refused, what their cells mean, and which spellings are one address. A sample file is damaged at every position.
 - **The list:** every column is compared with a model, on generated files with times of day, offsets and several spellings.
-- **Folding:** which addresses count as similar, and that those in a fan share their status.
+- **Folding:** that anything is folded at all, which addresses count as similar, which keep their names, and that those in a fan share their status.
 - **The picture:** its layout, labels and SVG. Generated pictures are read back, and each address, count, line, arrow and mark is compared with the captures.
 - **The command:** its options, exit codes and saving. The built program is run on up to 200,000 addresses.
