@@ -5,8 +5,15 @@ import ./address
 
 pub type Status = Int where 200 <= it <= 599
 
-// What an address answered at one moment. Only a redirect has a target.
-pub data Capture { address: Text, made: Moment, status: Status, target: Text? = none }
+// Where a capture leads. It's absent unless the capture is a redirect.
+pub type Location = absent | target(Text)
+
+// What an address answered at one moment.
+pub data Capture { address: Text, made: Moment, status: Status, location: Location = :absent }
+
+pub fn Capture.target(self) -> Text? {
+  if @location is :target(target) { target } else { none }
+}
 
 pub table Problem | message: Str {
   bad_header      | "the first row must name the columns url, timestamp, status and location"
@@ -86,7 +93,7 @@ fn parse_row(row: [Text], names: [Text]) -> Capture {
   }
 
   target = address.resolve(source, location) else fail Problem.bad_location
-  Capture { address: source, made, status, target }
+  Capture { address: source, made, status, location: :target(target) }
 }
 
 // Two stray quotes in one column are valid CSV, and make one cell of all that's between them. That

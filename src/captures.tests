@@ -56,7 +56,7 @@ test "each form of timestamp is read as UTC" {
 
 test "only a redirect with a location has a target" {
   ending = each("200,/x", "304,/x", "404,/x", "302,", "302,-")
-  expect parse_rows("http://a.org/,2001-02-03,{ending}")[0].target is none
+  expect parse_rows("http://a.org/,2001-02-03,{ending}")[0].location is :absent
 }
 
 test "a bad row is refused, with its line" {
@@ -110,9 +110,9 @@ fn check_damage(rows: Str, at: Int, inserted: Str) {
     expect is_spelling_of(cells[1].trim(), capture.made)
     expect capture.status == cells[2].trim().to_int()
     has_target = capture.status is 300..=303 | 305..=399 and cells[3].trim() is not "" | "-"
-    expect (capture.target is not none) == has_target
+    expect (capture.target() is not none) == has_target
     if has_target {
-      expect capture.target == address.resolve(capture.address, cells[3])
+      expect capture.target() == address.resolve(capture.address, cells[3])
     }
   }
 }

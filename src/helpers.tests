@@ -9,7 +9,7 @@ pub fn answer(path: Str, day: Str, status: Status) -> Capture {
 }
 
 pub fn redirect(path: Str, day: Str, to: Str) -> Capture {
-  Capture { ..answer(path, day, 301), target: "http://a.org{to}" }
+  Capture { ..answer(path, day, 301), location: :target("http://a.org{to}") }
 }
 
 // Few addresses, so that generated captures often form chains, loops and fans.
@@ -85,7 +85,7 @@ pub fn capture_on(all: [Capture], address: Str, day: time.Date) -> Capture? {
 
 pub fn gap_on(all: [Capture], address: Str, day: time.Date) -> Int? {
   source = try capture_on(all, address, day)
-  target = try capture_on(all, try source.target, day)
+  target = try capture_on(all, try source.target(), day)
   (yyyymmdd(source) - yyyymmdd(target)).abs() / 10_000
 }
 

@@ -45,7 +45,7 @@ fn detail(members: [Place]) -> Text {
     :never_captured => "never captured"
     :captured_later => "not captured until later"
     :captured(capture) => {
-      note = if is_redirect(capture.status) and capture.target is none {
+      note = if is_redirect(capture.status) and capture.location is :absent {
         " with no location"
       } else {
         ""

@@ -43,7 +43,7 @@ data Judge { all: List<Capture>, on: time.Date, rules: Rules }
 
 fn addresses_of(spot: Spot) -> List<Text> { spot.tooltip.map(line => "{line.cut(' ').0}") }
 
-fn Judge.target(self, address: Str) -> Text? { (try capture_on(@all, address, @on)).target }
+fn Judge.target(self, address: Str) -> Text? { (try capture_on(@all, address, @on)).target() }
 
 fn Judge.fate(self, address: Str) -> Fate {
   var here = "{address}"
@@ -51,7 +51,7 @@ fn Judge.fate(self, address: Str) -> Fate {
     capture = capture_on(@all, here, @on) else return :unknown
     if capture.status == 200 { return :page }
     if capture.status == 404 { return :dead_end }
-    here = capture.target else return :unknown
+    here = capture.target() else return :unknown
   }
 
   :endless
@@ -60,8 +60,9 @@ fn Judge.fate(self, address: Str) -> Fate {
 fn Judge.check_picture(self) {
   sheet = reading.parse(svg(fates.on_day(@all, @on), @on, @rules))
   basins = reading.basins(sheet)
-  named =
-    Set.of(@all.map(capture => capture.address) + @all.filter_map(capture => capture.target)).keys()
+  named = Set.of(
+    @all.map(capture => capture.address) + @all.filter_map(capture => capture.target())
+  ).keys()
   expect basins.flat_map(basin => basin.spots.flat_map(addresses_of)).sorted() == named.sorted()
   expect sheet.find("headline")[0].text.starts_with("Where {named.size} address")
 

@@ -29,7 +29,7 @@ spec fn wins_tie(chosen: Capture, history: [Capture]) -> Bool {
 }
 
 spec fn points_at_target(entry: Entry, addresses: [Text]) -> Bool {
-  if entry.evidence is :captured(capture) and capture.target is some(target) {
+  if entry.evidence is :captured(capture) and capture.location is :target(target) {
     entry.next is some(at) and at < addresses.size and addresses[at] == target
   } else {
     entry.next is none
@@ -42,10 +42,10 @@ spec fn lists_each_once(addresses: [Text], all: [Capture]) -> Bool {
   })
     and (every capture in all { addresses.has(capture.address) })
     and (every capture in all {
-      if capture.target is some(target) { addresses.has(target) }
+      if capture.location is :target(target) { addresses.has(target) }
     })
     and every address in addresses {
-      any capture in all { capture.address == address or capture.target == address }
+      any capture in all { capture.address == address or capture.target() == address }
     }
 }
 
@@ -73,7 +73,7 @@ pub fn on_day(all: [Capture], day: time.Date) -> List<Entry> {
       :never_captured
     }
 
-    next = if evidence is :captured(capture) and capture.target is some(target) {
+    next = if evidence is :captured(capture) and capture.location is :target(target) {
       some(position(addresses, target))
     } else {
       none
@@ -103,15 +103,15 @@ fn distinct_addresses(all: [Capture]) -> List<Text> {
   for at, capture in all {
     invariant every done in all[..at] { addresses.has(done.address) }
     invariant every done in all[..at] {
-      if done.target is some(target) { addresses.has(target) }
+      if done.location is :target(target) { addresses.has(target) }
     }
 
     invariant every address in addresses {
-      any done in all { done.address == address or done.target == address }
+      any done in all { done.address == address or done.target() == address }
     }
 
     addresses.add(capture.address)
-    if capture.target is some(target) { addresses.add(target) }
+    if capture.location is :target(target) { addresses.add(target) }
   }
 
   addresses.keys().sorted()
