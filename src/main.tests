@@ -110,6 +110,66 @@ test "whatever fails, the saved file is whole or absent" with scenarios {
   with_tool(() => check_all_or_nothing("in --on 2005-01-01 -o out"))
 }
 
+fn list_in_2012(rows: [Str]) -> CommandResult {
+  run_command("- --on 2012-06-30 --list", input: "{header}{rows.join("\n")}\n")
+}
+
+fn listed(rows: [Str]) -> CommandResult {
+  CommandResult {
+    stdout: "url,fate,ends_at,captured,status,location,years_apart\n{rows.join("\n")}\n",
+  }
+}
+
+test "a correction gives way to a page of the same instant" with scenarios {
+  with_tool(() => {
+    expect list_in_2012([
+      "http://a.org/y,2010-03-01,200,",
+      "http://a.org:80/y,2010-03-01,301,http://a.org/y",
+      "http://a.org/old,2007-01-01,301,/y",
+    ])
+      == listed([
+        "http://a.org/old,page,http://a.org/y,2007-01-01,301,http://a.org/y,3",
+        "http://a.org/y,page,http://a.org/y,2010-03-01,200,,",
+      ])
+  })
+}
+
+test "an address whose latest capture is a correction is unknown" with scenarios {
+  with_tool(() => {
+    expect list_in_2012([
+      "http://a.org/y,2005-03-01,404,",
+      "http://A.org/y,2011-03-01,301,http://a.org/y",
+      "http://a.org/old,2008-03-01,302,/y",
+      "http://a.org/x/%2e%2e/z,2010-03-01,301,/z",
+      "http://a.org/z,2013-01-01,200,",
+    ])
+      == listed([
+        "http://a.org/old,unknown,http://a.org/y,2008-03-01,302,http://a.org/y,3",
+        "http://a.org/y,unknown,http://a.org/y,2011-03-01,301,,",
+        "http://a.org/z,unknown,http://a.org/z,2010-03-01,301,,",
+      ])
+  })
+}
+
+test "a redirect to the same spelling is a loop, and a correction gives way to it" with scenarios {
+  with_tool(() => {
+    expect list_in_2012([
+      "http://a.org/a,2010-03-01,301,http://a.org/a",
+      "http://A.org:80/b,2010-03-01,301,/b",
+      "http://a.org/c,2010-03-01,302,./c#top",
+      "http://a.org/d,2010-03-01,200,",
+      "http://a.org/d,2010-03-01,301,d",
+      "http://a.org:80/d,2010-03-01,302,http://a.org/d",
+    ])
+      == listed([
+        "http://a.org/a,loop,http://a.org/a,2010-03-01,301,http://a.org/a,0",
+        "http://a.org/b,loop,http://a.org/b,2010-03-01,301,http://a.org/b,0",
+        "http://a.org/c,loop,http://a.org/c,2010-03-01,302,http://a.org/c,0",
+        "http://a.org/d,loop,http://a.org/d,2010-03-01,301,http://a.org/d,0",
+      ])
+  })
+}
+
 // Few addresses and days, so that chains, loops and ties are common.
 type Name = a | b | c | d | e
 type Day = Int where 1 <= it <= 4
