@@ -2,7 +2,8 @@
 import server/scenarios {
   CommandResult, check_all_or_nothing, read_file, read_file_bytes, run_command, write_file,
 }
-import ./model { Date, Visit, check_list }
+import ./model { Address, Date, Visit, check_list }
+import ./reading
 
 const header = "url,timestamp,status,location\n"
 
@@ -223,6 +224,72 @@ test "every column matches the model on every day" (dozen: [Visit; 12], more: Li
     write_file("visits", header + visits.map(visit => visit.line()).join(""))
     for day in Date.all {
       check_list(run_command("visits --on {day.written} --list").stdout, visits, day)
+    }
+  })
+}
+
+test "so it does when spellings of one address redirect to each other at one instant" (
+  address: Address,
+  drawn: [Visit; 4],
+) with scenarios {
+  with_tool(() => {
+    for count in 1..=drawn.size {
+      visits = drawn[..count].map(visit => visit.tied(address, :first))
+      write_file("visits", header + visits.map(visit => visit.line()).join(""))
+      check_list(run_command("visits --on 2005-01-01 --list").stdout, visits, :leap_day)
+    }
+  })
+}
+
+test "a redirect to itself is a loop just when the two texts are the same" with scenarios {
+  (written, location, fate) = each(
+    ("http://a.org/x/../y", "http://a.org/x/../y", "loop"),
+    ("http://a.org/x/../y", "#top", "loop"),
+    ("http://a.org/x/../y", "y", "unknown"),
+    ("http://a.org/y", "http://a.org/x/../y", "unknown"),
+    ("http://a.org/y", "x/../y", "loop"),
+    ("http://a.org/x/%2e%2e/y", "y", "loop"),
+    ("http://a.org/y#top", " http://a.org/y#end ", "loop"),
+    ("http://A.org/y?p=1", "?p=1", "loop"),
+    ("HTTP://a.org/y", "//a.org/y", "loop"),
+    ("http://a.org/y", "//A.org/y", "unknown"),
+    ("http://a.org/y", "HTTP://a.org/y", "unknown"),
+    ("http://a.org", "/", "unknown"),
+    ("http://a.org:/y", "/y", "loop"),
+    ("http://a.org:080/y", "y", "loop"),
+    ("http://a.org:080/y", "//a.org:80/y", "unknown"),
+    ("http://a.org/my café", "my café", "loop"),
+    ("http://a.org/my café", "my%20café", "unknown"),
+    ("http://a.org/caf%C3%A9", "/café", "unknown"),
+    ("http://a.org/y?é", "?%C3%A9", "unknown"),
+  )
+  with_tool(() => {
+    [_, only] = csv.rows(list_in_2012(["{written},2010-03-01,301,{location}"]).stdout, ',')
+      else panic("there isn't just one address")
+    expect only[1] == fate
+  })
+}
+
+// The ways for an address to be unknown. N stands for its number.
+table Mystery | row: Str                                      | detail: Str {
+  unvisited   | "http://a.org/to/N,2001-01-01,301,/x/N"       | "never captured"
+  too_late    | "http://a.org/x/N,2009-01-01,301,"            | "not captured until later"
+  no_location | "http://a.org/x/N,2001-01-01,301,"            | "301 with no location ·"
+  corrected   | "http://A.org/x/N,2001-01-01,301,//a.org/x/N" | "301 that only corrects a spelling ·"
+}
+
+// There are so many that some have to share a fan.
+test "the picture says why each address is unknown, even in a fan" (mysteries: [Mystery; 12])
+    with scenarios {
+  rows = List.filled_by(mysteries.size, at => mysteries[at].row.replace("N", "{at}"))
+  with_tool(() => {
+    drawn = run_command("- --on 2005-01-01 --fan-size 2", input: header + rows.join("\n")).stdout
+    spots = reading.basins(reading.parse(drawn)).flat_map(basin => basin.spots)
+    expect spots.any(spot => spot.shape is :end and spot.tooltip.size > 1)
+    for at, mystery in mysteries {
+      expect spots.any(
+        spot => spot.tooltip.has("http://a.org/x/{at}") and spot.detail.starts_with(mystery.detail)
+      )
     }
   })
 }

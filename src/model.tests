@@ -88,8 +88,31 @@ fn Visit.status(self) -> Int {
   }
 }
 
+fn without_fragment(text: Str) -> Str { text.trim().cut('#').0 }
+
+// Whether it leads to its own address under another spelling. Every relative location here begins
+// with a slash, so it's completed by the url's scheme and host.
+fn Visit.is_correction(self) -> Bool {
+  :moved(to, way) | :found(to, way) = @answer else return false
+  written = without_fragment(@address.spelled(@spelling))
+  location = without_fragment(to.as_location(@address, way))
+  site = if location.starts_with("/") { written.split('/').list()[..3].join("/") } else { "" }
+  to == @address and "{site}{location}" != written
+}
+
 fn Visit.target(self) -> Address? {
-  if @answer is :moved(to, _) | :found(to, _) { to } else { none }
+  if @answer is :moved(to, _) | :found(to, _) and not @is_correction() { to } else { none }
+}
+
+// The same visit, made to this address at the start of this day. A redirect now leads back to it.
+pub fn Visit.tied(self, address: Address, date: Date) -> Visit {
+  answer: Answer = match @answer {
+    :moved(_, way) => :moved(address, way)
+    :found(_, way) => :found(address, way)
+    else => @answer
+  }
+
+  Visit { ..self, address, date, hour: :midnight, answer }
 }
 
 pub fn Visit.line(self) -> Text {
@@ -106,7 +129,7 @@ pub fn Visit.line(self) -> Text {
 fn latest(visits: [Visit], address: Address, day: Date) -> Visit? {
   visits
     .filter(visit => visit.address == address and visit.date.number() <= day.number())
-    .sorted_by(visit => (visit.date.number(), Int(visit.hour)))
+    .sorted_by(visit => (visit.date.number(), Int(visit.hour), not visit.is_correction()))
     .last()
 }
 
@@ -121,6 +144,7 @@ fn model_end(visits: [Visit], start: Address, day: Date) -> (Text, List<Address>
       :ok | :not_modified => return ("page", [here])
       :not_found | :unavailable => return ("dead end", [here])
       :moved_somewhere => return ("unknown", [here])
+      :moved(_, _) | :found(_, _) if visit.is_correction() => return ("unknown", [here])
       :moved(to, _) | :found(to, _) => here = to
     }
   }
