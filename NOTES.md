@@ -2,11 +2,9 @@
 
 ## Open questions
 - **Which addresses count?** The spec doesn't say whether an address exists before its first capture. Here every address in the file counts on every day, whether it was captured or only named as a redirect's target, so that two days' totals can be compared.
-- **Which capture wins a tie?** Of two captures of one address at the same instant, the later row is used. A date with no time means midnight, so two such rows for one day tie.
 - **How far is "years apart"?** Two whole calendar years or more, in either direction, unless the user says otherwise.
 - **Is every error a dead end?** Any status from 400 up is, even a 403 or a 503 that may have passed. The status is shown, so that the reader can judge.
-- **Is a redirect that only corrects a spelling a loop?** If `http://a.org:80/y` or `http://a.org/x/%2e%2e/y` redirects to `http://a.org/y`, that's one address redirecting to itself. When that capture is the latest, a working page is drawn as a loop. Such captures could be passed over, but then an address wouldn't always use its latest.
-- **Should more spellings be one address?** `münchen.de`, `MÜNCHEN.de` and `xn--mnchen-3ya.de` are three hosts here. `%c3%a9` isn't `é`, and `\` isn't `/`. So a redirect can end at "never captured" when the page was captured under another spelling. Merging them would mend that, and make more of the loops above.
+- **Should more spellings be one address?** `münchen.de`, `MÜNCHEN.de` and `xn--mnchen-3ya.de` are three hosts here. `%c3%a9` isn't `é`, and `\` isn't `/`. So a redirect can end at "never captured" when the page was captured under another spelling. Merging them would mend that.
 - **Should a server's broken location stop the run?** `http:/b`, `///b` and `12:30.html` do, though a browser follows them. They could be drawn as unknown, like a redirect with no location.
 - **Must a captured url be on the web?** `file:///x` and `http://a b.org/` are accepted, and counted as addresses. They could be refused.
 - **May a note have several lines?** It may, so stray quotes are found by a guess, given below. That refuses a real note with an address and a date on lines of their own. It misses a row hidden in an ignored column if two of its url, timestamp and status are bad. Refusing every cell of several lines would leave no doubt.
@@ -18,17 +16,22 @@
 4. Every address is drawn once, so the counts across all the trees equal the number of distinct addresses.
 5. A hop between captures made years apart is always marked, even inside a fan, and no other hop is.
 6. A row that can't be read is reported, and never skipped or guessed at.
+7. An address is shown as a loop only if its redirects never stop, and never because of a correction.
 
 ## Other rules
 - Two spellings are one address if they differ only in the case of the scheme or host, a default port, a fragment, `.` and `..` segments, or a missing `/` after the host. `http` and `https`, `www.`, a trailing slash and percent escapes all make different addresses, except that `%2e` counts as a dot in a `.` or `..` segment. Only ASCII letters lose their case in a host.
 - Spaces, quotes, angle brackets, backslashes and non-ASCII characters in an address are percent-encoded, and shown that way.
+- A redirect is a *correction* if it leads to its own address under another spelling. To tell, a relative location is completed from the url as written, both fragments are dropped, and the two texts are compared. If they're the same, it's a true loop.
+- Completing a location resolves its `.` and `..` segments, but not `%2e`, and changes no other character. A whole location is compared as it's written.
+- Of two captures of one address at the same instant, a correction gives way to one that isn't. Other ties go to the later row. A date with no time means midnight, so two such rows for one day tie.
+- An address whose chosen capture is a correction is unknown, and ends at itself. The list gives its date and status, with no location or years, and the picture says that it only corrects a spelling.
 - A location counts only on a 3xx row other than 304. A location of `-` is empty.
 - The first bad row stops the run, even if it's dated after the chosen day. A status outside 200 to 599 is bad.
 - A quoted cell may have several lines, but it's refused if its pieces, between commas or line breaks, include two of these: a whole address, a timestamp and a status. Two stray quotes would otherwise hide the rows between them. A url or a redirect's location can't have several lines.
 - Times are compared to the microsecond, and a leap second counts as the last instant of its day.
 - A hop to an address with no capture by that day is never marked.
 - Addresses are similar if they're on one site and have the same folder and file type, or the same path and a query, whatever their numbers. While more than 8 are left unfolded in one place, those in the same top folder are folded too, and then those on the same site.
-- The addresses in a fan share their fate, status and mark. An address that 10 or more others drain through is never put in a fan, though it may be in a chain. All that are in a loop, or enter it, drain through each of its members.
+- The addresses in a fan share their fate, status and mark, and any reason for being unknown. An address that 10 or more others drain through is never put in a fan, though it may be in a chain. All that are in a loop, or enter it, drain through each of its members.
 - Similar ends, and similar loops, are folded into one tree. A branch that points at a fan forwards to one of its addresses, and its tooltip and `--list` say which.
 - Similar addresses that forward to each other in single file are folded into a chain, unless they're in a loop.
 - A label longer than 56 characters loses its middle, and a tooltip lists at most 20 addresses.

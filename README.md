@@ -32,15 +32,17 @@ A UTF-8 CSV file, or `-` for standard input. Rows and columns may be in any orde
 | a page | the last capture on its way has a 2xx status, or 304 |
 | a dead end | that capture has a 4xx or 5xx status |
 | a loop | its redirects never stop |
-| an unknown | it reaches an address with no capture by that day, or a redirect with no location |
+| an unknown | it reaches an address with no capture by that day, a redirect with no location, or a correction |
+
+A *correction* is a redirect to its own address under another spelling, as from `http://a.org:80/y` to `http://a.org/y`. It doesn't show what was there, so it's never taken for a loop.
 
 ## What's proved, and what isn't
 
 Proved, for any run that finishes:
 - If a file is accepted, it gives as many captures as it has CSV rows after its header, and none of them failed to be read.
-- Every address that the captures name is considered exactly once, and uses its latest capture on or before the day. Of two at the same instant, it uses the later row.
+- Every address that the captures name is considered exactly once, and uses its latest capture on or before the day. Of two at the same instant, a correction gives way to one that isn't, and otherwise it uses the later row.
 - Following the redirects always finishes. It gives each address an end that they really lead to, and never stops short.
-- Each address has just the fate that the table above gives it. So one with no capture by that day is unknown, and never dead.
+- Each address has just the fate that the table above gives it. So one with no capture by that day is unknown, and never dead, and one that uses a correction is unknown, and never a loop.
 - Every address is in the trees exactly once, in a tree of its own fate. So their counts add up to the number of distinct addresses.
 - Every branch of a tree is attached once, and every branch, chain and ring follows its addresses' redirects.
 - In the trees, a hop is marked just when both of its ends have a capture and those are at least `--gap-years` apart, even in a fan, a chain or a ring. Years are counted as an age is.
@@ -48,8 +50,8 @@ Proved, for any run that finishes:
 Apart from the first, the proofs start from the captures once they've been read, and stop at the trees before they're drawn. They don't show that building the trees finishes, or that nothing panics.
 
 Only tested:
-- **Reading:** that good rows are accepted and bad ones refused, what their cells mean, and which spellings are one address. A sample file is damaged at every position.
+- **Reading:** that good rows are accepted and bad ones refused, what their cells mean, which spellings are one address, and which redirects are corrections. A sample file is damaged at every position.
 - **The list:** every column is compared with a model, on generated files with times of day, offsets and several spellings.
-- **Folding:** that anything is folded at all, which addresses count as similar, which keep their names, and that those in a fan share their status.
+- **Folding:** that anything is folded at all, which addresses count as similar, which keep their names, and that those in a fan share their status and their reason for being unknown.
 - **The picture:** its layout, labels and SVG. Generated pictures are read back, and each address, count, line, arrow and mark is compared with the captures.
 - **The command:** its options, exit codes and saving. The built program is run on up to 200,000 addresses.

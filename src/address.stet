@@ -36,6 +36,27 @@ pub fn resolve(base: Str, location: Str) -> Text? {
   "{scheme}://{user}{host.lower_ascii()}{port}{path}{query}"
 }
 
+// Whether `location`, once it's completed from `base`, is the same text as `base`, apart from their
+// fragments. Both are as they were written. A whole location needs no completing, and so it keeps
+// its dot segments.
+pub fn repeats_spelling(base: Str, location: Str) -> Bool {
+  (base_text, location_text) = (verbatim(base), verbatim(location))
+  own = Url.raw_parts(base_text) else return false
+  given = Url.raw_parts(location_text) else return false
+  if given.scheme is not none { return location_text == base_text }
+
+  // Resolving rewrites a port such as :080, so only the path and the query are taken from it.
+  whole = url.resolve_as_written(base_text, location_text) else return false
+  completed = Url.raw_parts(whole) else return false
+  site = if given.host is none { own } else { given }
+  (site.userinfo, site.host_and_port, completed.path, completed.query)
+    == (own.userinfo, own.host_and_port, own.path, own.query)
+}
+
+// Drops the fragment, and escapes the rest so that it can be split. A percent sign is escaped too,
+// which keeps é apart from %C3%A9.
+fn verbatim(text: Str) -> Text { escaped(text.cut('#').0.replace("%", "%25")) }
+
 fn is_default_port(scheme: Str, port: Int) -> Bool {
   (scheme == "http" and port == 80) or (scheme == "https" and port == 443)
 }

@@ -5,11 +5,15 @@ import ./address
 
 pub type Status = Int where 200 <= it <= 599
 
-// Where a capture leads. It's absent unless the capture is a redirect.
-pub type Location = absent | target(Text)
+// Where a capture leads.
+pub type Location =
+  | absent
+  | target(Text)
+  | correction  // It leads to its own address under another spelling, so it isn't followed.
 
 // What an address answered at one moment.
 pub data Capture { address: Text, made: Moment, status: Status, location: Location = :absent }
+  where location is :absent or is_redirect(status)
 
 pub fn Capture.target(self) -> Text? {
   if @location is :target(target) { target } else { none }
@@ -82,7 +86,8 @@ fn parse_header(row: [Text]) -> List<Text> {
 fn parse_row(row: [Text], names: [Text]) -> Capture {
   if row.any(hides_row) { fail Problem.hidden_row }
 
-  source = address.parse(cell(row, names, "url")) else fail Problem.bad_url
+  written = cell(row, names, "url")
+  source = address.parse(written) else fail Problem.bad_url
   made = parse_timestamp(cell(row, names, "timestamp")) else fail Problem.bad_timestamp
   status = parse_status(cell(row, names, "status")) else fail Problem.bad_status
 
@@ -93,6 +98,10 @@ fn parse_row(row: [Text], names: [Text]) -> Capture {
   }
 
   target = address.resolve(source, location) else fail Problem.bad_location
+  if target == source and not address.repeats_spelling(written, location) {
+    return Capture { address: source, made, status, location: :correction }
+  }
+
   Capture { address: source, made, status, location: :target(target) }
 }
 

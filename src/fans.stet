@@ -2,7 +2,7 @@
 part proofs/fans
 
 import time
-import ./captures { Capture }
+import ./captures { Capture, Location }
 import ./drainage
 import ./fates { Fate, Place }
 import ./forest { Forest, times_in }
@@ -475,8 +475,16 @@ fn Folder.group_alike(self, units: [Unit], way: Likeness) -> List<List<Unit>> {
   groups
 }
 
-// A fan is drawn with one fate, one status and one mark, so its members have to share them.
-data FanKey { address: Text, fate: Fate, status: Int?, is_captured_later: Bool, is_marked: Bool }
+// A fan is drawn with one fate, one status, one reason for being unknown and one mark, so its
+// members have to share them.
+data FanKey {
+  address: Text,
+  fate: Fate,
+  status: Int?,
+  unfollowed: Location?,  // The location of a capture that doesn't forward.
+  is_captured_later: Bool,
+  is_marked: Bool,
+}
 
 fn Folder.key(self, at: Size, way: Likeness) -> FanKey {
   entry = @places[at].entry
@@ -484,6 +492,11 @@ fn Folder.key(self, at: Size, way: Likeness) -> FanKey {
     address: way.key(entry.address),
     fate: @places[at].fate,
     status: if entry.evidence is :captured(capture) { some(capture.status) } else { none },
+    unfollowed: if entry.next is none and entry.evidence is :captured(capture) {
+      some(capture.location)
+    } else {
+      none
+    },
     is_captured_later: entry.evidence is :captured_later,
     is_marked: @is_marked(at),
   }

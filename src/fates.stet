@@ -74,6 +74,13 @@ pub fn on_day(all: [Capture], day: time.Date) -> List<Place> {
     }
   }
 
+  // A correction never makes a loop. Its address is unknown, and ends at itself.
+  claim every at, place in result {
+    if place.entry.evidence is :captured(capture) and capture.location is :correction {
+      place.fate is :unknown and place.end == at
+    }
+  }
+
   // Nothing is called dead unless the capture at its end shows an error.
   claim every place in result {
     place.end < result.size

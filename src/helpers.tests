@@ -15,7 +15,7 @@ pub fn redirect(path: Str, day: Str, to: Str) -> Capture {
 // Few addresses, so that generated captures often form chains, loops and fans.
 pub type Page = Int where 0 <= it <= 23
 pub type Year = Int where 2001 <= it <= 2006
-pub type Reply = found | gone | moved(Page) | moved_somewhere
+pub type Reply = found | gone | moved(Page) | moved_somewhere | corrected
 pub data Sample { page: Page, year: Year, reply: Reply }
 
 fn path_of(page: Page) -> Text { "/{["a", "b"][page % 2]}/{page}" }
@@ -27,6 +27,7 @@ pub fn Sample.capture(self) -> Capture {
     :gone => answer(path, day, 404)
     :moved(to) => redirect(path, day, path_of(to))
     :moved_somewhere => answer(path, day, 301)
+    :corrected => Capture { ..answer(path, day, 301), location: :correction }
   }
 }
 
@@ -79,7 +80,7 @@ pub fn Site.captures(self) -> List<Capture> {
 pub fn capture_on(all: [Capture], address: Str, day: time.Date) -> Capture? {
   all
     .filter(capture => capture.address == address and capture.made < day.start_of_day() + 24h)
-    .sorted_by(capture => capture.made)
+    .sorted_by(capture => (capture.made, capture.location is not :correction))
     .last()
 }
 

@@ -39,16 +39,17 @@ fn shortened(name: Str) -> Text {
   "{name.first_bytes(max_name_size / 2)}…{name.last_bytes(max_name_size / 2 - 1)}"
 }
 
-// The members of a fan share their status, so the first can speak for all.
+// The members of a fan share their status and any reason for being unknown, so the first can speak
+// for all.
 fn detail(members: [Place]) -> Text {
   match members[0].entry.evidence {
     :never_captured => "never captured"
     :captured_later => "not captured until later"
     :captured(capture) => {
-      note = if is_redirect(capture.status) and capture.location is :absent {
-        " with no location"
-      } else {
-        ""
+      note = match capture.location {
+        :absent if is_redirect(capture.status) => " with no location"
+        :correction => " that only corrects a spelling"
+        :absent | :target(_) => ""
       }
 
       "{capture.status}{note} · {when_captured(members)}"

@@ -110,6 +110,7 @@ fn Judge.check_detail(self, spot: Spot) {
   for address in members {
     if capture_on(@all, address, @on) is some(capture) {
       expect spot.detail.starts_with("{capture.status} ")
+      expect spot.detail.contains("corrects a spelling") == (capture.location is :correction)
     } else if @all.any(capture => capture.address == address) {
       expect spot.detail == "not captured until later"
     } else {

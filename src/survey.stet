@@ -23,9 +23,13 @@ spec fn is_fair(evidence: Evidence, address: Text, all: [Capture], day: time.Dat
   }
 }
 
-// Whether `chosen` is the last of the rows that were made at its instant.
+// Whether `chosen` is the last of the rows that were made at its instant, leaving out corrections
+// unless there's nothing else.
 spec fn wins_tie(chosen: Capture, history: [Capture]) -> Bool {
-  history.find_last_where(other => other.made == chosen.made) is some(at) and history[at] == chosen
+  last = history.find_last_where(
+    other => other.made == chosen.made and other.location is not :correction
+  ) else history.find_last_where(other => other.made == chosen.made)
+  last is some(at) and history[at] == chosen
 }
 
 spec fn points_at_target(entry: Entry, addresses: [Text]) -> Bool {
@@ -117,7 +121,13 @@ fn distinct_addresses(all: [Capture]) -> List<Text> {
   addresses.keys().sorted()
 }
 
-// Chooses among the captures of one address. Of two that were made together, the later row wins.
+// A correction doesn't show what was there, so it gives way to any other capture of its instant.
+fn outranks(capture: Capture, other: Capture) -> Bool {
+  if capture.made != other.made { return capture.made > other.made }
+  capture.location is not :correction and other.location is :correction
+}
+
+// Chooses among the captures of one address. Of two that rank equally, the later row wins.
 fn evidence_on(history: [Capture], day: time.Date) -> Evidence {
   claim (result is :never_captured) == history.is_empty()
   claim (result is :captured(_)) == history.any(capture => time.date(capture.made) <= day)
@@ -134,13 +144,13 @@ fn evidence_on(history: [Capture], day: time.Date) -> Evidence {
     invariant every row in 0..at {
       if time.date(history[row].made) <= day {
         latest is some(best)
-          and history[row].made <= history[best].made
-          and (row <= best or history[row].made != history[best].made)
+          and not outranks(history[row], history[best])
+          and (row <= best or outranks(history[best], history[row]))
       }
     }
 
     if time.date(capture.made) > day { continue }
-    if latest is some(best) and history[best].made > capture.made { continue }
+    if latest is some(best) and outranks(history[best], capture) { continue }
     latest = at
   }
 
