@@ -115,9 +115,16 @@ fn list_in_2012(rows: [Str]) -> CommandResult {
   run_command("- --on 2012-06-30 --list", input: "{header}{rows.join("\n")}\n")
 }
 
-fn listed(rows: [Str]) -> CommandResult {
+fn warnings(lines: [Int]) -> Text {
+  lines
+    .map(line => "basins: line {line}: the location isn't an address, so it leads to an unknown\n")
+    .join("")
+}
+
+fn listed(rows: [Str], broken_lines: [Int] = []) -> CommandResult {
   CommandResult {
     stdout: "url,fate,ends_at,captured,status,location,years_apart\n{rows.join("\n")}\n",
+    stderr: warnings(broken_lines),
   }
 }
 
@@ -168,6 +175,50 @@ test "a redirect to the same spelling is a loop, and a correction gives way to i
         "http://a.org/c,loop,http://a.org/c,2010-03-01,302,http://a.org/c,0",
         "http://a.org/d,loop,http://a.org/d,2010-03-01,301,http://a.org/d,0",
       ])
+  })
+}
+
+test "a broken location leads to an unknown, with a warning" with scenarios {
+  with_tool(() => {
+    expect list_in_2012([
+      "http://a.org/b,2010-03-01,200,",
+      "http://a.org/x,2009-03-01,200,",
+      "http://a.org/x,2010-03-01,301,http:/b",
+      "http://a.org/old,2010-03-01,301,/x",
+      "http://a.org/t,2010-03-01,302,12:30.html",
+    ])
+      == listed(
+        [
+          "http://a.org/b,page,http://a.org/b,2010-03-01,200,,",
+          "http://a.org/old,unknown,http://a.org/x,2010-03-01,301,http://a.org/x,0",
+          "http://a.org/t,unknown,http://a.org/t,2010-03-01,302,,",
+          "http://a.org/x,unknown,http://a.org/x,2010-03-01,301,,",
+        ],
+        broken_lines: [4, 6],
+      )
+  })
+}
+
+test "it's reported and counted even if its capture isn't used" with scenarios {
+  with_tool(() => {
+    expect list_in_2012([
+      "http://a.org/b,2010-03-01,200,",
+      "http://a.org/late,2015-03-01,301,http://",
+    ])
+      == listed(
+        [
+          "http://a.org/b,page,http://a.org/b,2010-03-01,200,,",
+          "http://a.org/late,unknown,http://a.org/late,,,,",
+        ],
+        broken_lines: [3],
+      )
+  })
+}
+
+test "a location with a line break still stops the run" with scenarios {
+  with_tool(() => {
+    expect list_in_2012(["http://a.org/x,2010-03-01,301,\"/b\n/c\""])
+      == refusal(1, "line 2: the location isn't an address")
   })
 }
 
