@@ -267,15 +267,19 @@ test "each address's fate matches a simple model" (rows: List<Row>, day: Day) wi
   })
 }
 
+fn check_visits(visits: [Visit], day: Date) {
+  input = header + visits.map(visit => visit.line()).join("")
+  result = run_command("- --on {day.written} --list", input: input)
+  expect result.exit_code == 0 and result.stderr == warnings(model.broken_lines(visits))
+  check_list(result.stdout, visits, day)
+}
+
 // Each case has a dozen rows or more, so that most addresses have captures to choose among.
 test "every column matches the model on every day" (dozen: [Visit; 12], more: List<Visit>)
     with scenarios {
   visits = dozen[..] + more
   with_tool(() => {
-    write_file("visits", header + visits.map(visit => visit.line()).join(""))
-    for day in Date.all {
-      check_list(run_command("visits --on {day.written} --list").stdout, visits, day)
-    }
+    for day in Date.all { check_visits(visits, day) }
   })
 }
 
@@ -285,9 +289,7 @@ test "so it does when spellings of one address redirect to each other at one ins
 ) with scenarios {
   with_tool(() => {
     for count in 1..=drawn.size {
-      visits = drawn[..count].map(visit => visit.tied(address, :first))
-      write_file("visits", header + visits.map(visit => visit.line()).join(""))
-      check_list(run_command("visits --on 2005-01-01 --list").stdout, visits, :leap_day)
+      check_visits(drawn[..count].map(visit => visit.tied(address, :first)), :leap_day)
     }
   })
 }
@@ -321,12 +323,52 @@ test "a redirect to itself is a loop just when the two texts are the same" with 
   })
 }
 
+test "a location of one line is followed or reported, and never stops the run" (rest: Text)
+    with scenarios {
+  location = "{each("/b", "//", "http:", "1:")}{rest}x"
+  with_tool(() => {
+    result = list_in_2012(["https://b.org/own,2010-03-01,301,\"{location.replace("\"", "\"\"")}\""])
+    if location.has('\n') or location.has('\r') {
+      expect result.exit_code == 1 and result.stdout == "" and result.stderr.lines().size == 1
+      return
+    }
+
+    [own] = csv.rows(result.stdout, ',').filter(cells => cells[0] == "https://b.org/own")
+      else panic("the address isn't listed once")
+    is_followed = own[5] != ""
+    expect result.exit_code == 0 and result.stderr == if is_followed { "" } else { warnings([2]) }
+  })
+}
+
+test "a warning has its row's line, and is printed however the run ends" with scenarios {
+  rows = """
+    url,timestamp,status,location,note
+    http://a.org/a,2001-02-03,301,///b,"two
+    lines"
+
+    http://a.org/b,2001-02-03,200,///b,
+    http://a.org/c,2001-02-03,302,///b,
+
+    """
+  with_tool(() => {
+    warned = warnings([2, 6])
+    expect run_command("- --on 2005-01-01 -o out", input: rows) == CommandResult { stderr: warned }
+    expect run_command("- --on 2005-01-01 -o no/out", input: rows).stderr.starts_with(warned)
+    expect run_command("- --on 2005-01-01", input: "{rows}http://a.org/d,2001-02-03,OK,///b,")
+      == CommandResult {
+        exit_code: 1,
+        stderr: "{warned}basins: line 7: the status must be a number from 200 to 599\n",
+      }
+  })
+}
+
 // The ways for an address to be unknown. N stands for its number.
 table Mystery | row: Str                                      | detail: Str {
   unvisited   | "http://a.org/to/N,2001-01-01,301,/x/N"       | "never captured"
   too_late    | "http://a.org/x/N,2009-01-01,301,"            | "not captured until later"
   no_location | "http://a.org/x/N,2001-01-01,301,"            | "301 with no location ·"
   corrected   | "http://A.org/x/N,2001-01-01,301,//a.org/x/N" | "301 that only corrects a spelling ·"
+  broken      | "http://a.org/x/N,2001-01-01,301,http:/x/N"   | "301 with a broken location ·"
 }
 
 // There are so many that some have to share a fan.

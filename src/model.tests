@@ -49,12 +49,21 @@ pub table Hour | utc: Str   | abroad: Str {
 
 pub type Notation = shortest | iso | with_offset
 
+pub table Wreck | location: Str {
+  one_slash     | "http:/x"
+  no_host       | "http://"
+  three_slashes | "///x"
+  like_a_scheme | "12:30.html"
+  huge_port     | "http://a.org:99999/x"
+}
+
 pub type Answer =
   | ok
   | not_modified
   | not_found
   | unavailable
   | moved_somewhere
+  | moved_badly(Wreck)
   | moved(Address, Spelling?)
   | found(Address, Spelling?)
 
@@ -79,7 +88,7 @@ fn Visit.timestamp(self) -> Text {
 fn Visit.status(self) -> Int {
   match @answer {
     :ok => 200
-    :moved(_, _) => 301
+    :moved(_, _) | :moved_badly(_) => 301
     :found(_, _) => 302
     :not_modified => 304
     :moved_somewhere => 307
@@ -120,6 +129,7 @@ pub fn Visit.line(self) -> Text {
     :moved(to, spelling) | :found(to, spelling) => to.as_location(@address, spelling)
     :not_modified | :unavailable => "/ignored"
     :moved_somewhere => "-"
+    :moved_badly(wreck) => wreck.location
     :ok | :not_found => ""
   }
 
@@ -143,7 +153,7 @@ fn model_end(visits: [Visit], start: Address, day: Date) -> (Text, List<Address>
     match visit.answer {
       :ok | :not_modified => return ("page", [here])
       :not_found | :unavailable => return ("dead end", [here])
-      :moved_somewhere => return ("unknown", [here])
+      :moved_somewhere | :moved_badly(_) => return ("unknown", [here])
       :moved(_, _) | :found(_, _) if visit.is_correction() => return ("unknown", [here])
       :moved(to, _) | :found(to, _) => here = to
     }
@@ -160,6 +170,13 @@ fn model_capture(visits: [Visit], address: Address, day: Date) -> List<Text> {
   }
 
   [visit.date.written, "{visit.status()}", visit.target()?.canonical else "", years]
+}
+
+// The first visit is on line 2, below the header.
+pub fn broken_lines(visits: [Visit]) -> List<Int> {
+  List
+    .filled_by(visits.size, at => at + 2)
+    .filter(line => visits[line - 2].answer is :moved_badly(_))
 }
 
 pub fn check_list(printed: Str, visits: [Visit], day: Date) {
