@@ -5,7 +5,6 @@
 - **How far is "years apart"?** Two whole calendar years or more, in either direction, unless the user says otherwise.
 - **Is every error a dead end?** Any status from 400 up is, even a 403 or a 503 that may have passed. The status is shown, so that the reader can judge.
 - **Should more spellings be one address?** `münchen.de`, `MÜNCHEN.de` and `xn--mnchen-3ya.de` are three hosts here. `%c3%a9` isn't `é`, and `\` isn't `/`. So a redirect can end at "never captured" when the page was captured under another spelling. Merging them would mend that.
-- **Should a server's broken location stop the run?** `http:/b`, `///b` and `12:30.html` do, though a browser follows them. They could be drawn as unknown, like a redirect with no location.
 - **Must a captured url be on the web?** `file:///x` and `http://a b.org/` are accepted, and counted as addresses. They could be refused.
 - **May a note have several lines?** It may, so stray quotes are found by a guess, given below. That refuses a real note with an address and a date on lines of their own. It misses a row hidden in an ignored column if two of its url, timestamp and status are bad. Refusing every cell of several lines would leave no doubt.
 
@@ -17,6 +16,7 @@
 5. A hop between captures made years apart is always marked, even inside a fan, and no other hop is.
 6. A row that can't be read is reported, and never skipped or guessed at.
 7. An address is shown as a loop only if its redirects never stop, and never because of a correction.
+8. A row with a broken location is always reported, and its address is still counted.
 
 ## Other rules
 - Two spellings are one address if they differ only in the case of the scheme or host, a default port, a fragment, `.` and `..` segments, or a missing `/` after the host. `http` and `https`, `www.`, a trailing slash and percent escapes all make different addresses, except that `%2e` counts as a dot in a `.` or `..` segment. Only ASCII letters lose their case in a host.
@@ -26,6 +26,8 @@
 - Of two captures of one address at the same instant, a correction gives way to one that isn't. Other ties go to the later row. A date with no time means midnight, so two such rows for one day tie.
 - An address whose chosen capture is a correction is unknown, and ends at itself. The list gives its date and status, with no location or years, and the picture says that it only corrects a spelling.
 - A location counts only on a 3xx row other than 304. A location of `-` is empty.
+- A location is *broken* if it can't be read as an address, like `http:/b`, `http://`, `///b` or `12:30.html`. Its target is never guessed. It's listed like a redirect with no location, and the picture says that it's broken.
+- Each broken location gets a warning with the line where its row starts, in the file's order, whether or not that capture is used. If a bad row stops the run, the warnings for the rows above it come first.
 - The first bad row stops the run, even if it's dated after the chosen day. A status outside 200 to 599 is bad.
 - A quoted cell may have several lines, but it's refused if its pieces, between commas or line breaks, include two of these: a whole address, a timestamp and a status. Two stray quotes would otherwise hide the rows between them. A url or a redirect's location can't have several lines.
 - Times are compared to the microsecond, and a leap second counts as the last instant of its day.

@@ -16,7 +16,7 @@
 | `--fan-size N` | Fold similar addresses when there are at least N (5 by default). |
 | `--list` | List every address and its fate as CSV, in place of the picture. |
 
-It exits with 1 for a mistake in the captures, 2 for a wrong argument or a file that can't be read, and 3 if the output can't be written.
+It exits with 1 for a mistake in the captures, 2 for a wrong argument or a file that can't be read, and 3 if the output can't be written. A redirect with a broken location, such as `http:/b`, isn't a mistake: it gets a warning on standard error, and the run goes on.
 
 ## The captures
 
@@ -32,14 +32,14 @@ A UTF-8 CSV file, or `-` for standard input. Rows and columns may be in any orde
 | a page | the last capture on its way has a 2xx status, or 304 |
 | a dead end | that capture has a 4xx or 5xx status |
 | a loop | its redirects never stop |
-| an unknown | it reaches an address with no capture by that day, a redirect with no location, or a correction |
+| an unknown | it reaches an address with no capture by that day, a redirect whose location is missing or broken, or a correction |
 
 A *correction* is a redirect to its own address under another spelling, as from `http://a.org:80/y` to `http://a.org/y`. It doesn't show what was there, so it's never taken for a loop.
 
 ## What's proved, and what isn't
 
 Proved, for any run that finishes:
-- If a file is accepted, it gives as many captures as it has CSV rows after its header, and none of them failed to be read.
+- If a file is accepted, it gives as many captures as it has CSV rows after its header, and none of them failed to be read. As many lines are noted for a warning as there are captures with a broken location.
 - Every address that the captures name is considered exactly once, and uses its latest capture on or before the day. Of two at the same instant, a correction gives way to one that isn't, and otherwise it uses the later row.
 - Following the redirects always finishes. It gives each address an end that they really lead to, and never stops short.
 - Each address has just the fate that the table above gives it. So one with no capture by that day is unknown, and never dead, and one that uses a correction is unknown, and never a loop.
@@ -50,8 +50,8 @@ Proved, for any run that finishes:
 Apart from the first, the proofs start from the captures once they've been read, and stop at the trees before they're drawn. They don't show that building the trees finishes, or that nothing panics.
 
 Only tested:
-- **Reading:** that good rows are accepted and bad ones refused, what their cells mean, which spellings are one address, and which redirects are corrections. A sample file is damaged at every position.
+- **Reading:** that good rows are accepted and bad ones refused, what their cells mean, which spellings are one address, which redirects are corrections, and which locations are broken. A sample file is damaged at every position.
 - **The list:** every column is compared with a model, on generated files with times of day, offsets and several spellings.
 - **Folding:** that anything is folded at all, which addresses count as similar, which keep their names, and that those in a fan share their status and their reason for being unknown.
 - **The picture:** its layout, labels and SVG. Generated pictures are read back, and each address, count, line, arrow and mark is compared with the captures.
-- **The command:** its options, exit codes and saving. The built program is run on up to 200,000 addresses.
+- **The command:** its options, exit codes and saving, and that each warning is printed with the right line. The built program is run on up to 200,000 addresses.

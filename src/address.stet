@@ -17,7 +17,7 @@ pub fn parse(text: Str) -> Text? {
 // Reads a redirect's location, which may be relative to the address `base`.
 pub fn resolve(base: Str, location: Str) -> Text? {
   written = location.trim()
-  if written.has('\n') or written.has('\r') { return none }  // No request or header can hold one.
+  if has_line_break(written) { return none }
 
   whole = try url.resolve_as_written(base, escaped(written))
   parts = try Url.raw_parts(whole)
@@ -35,6 +35,9 @@ pub fn resolve(base: Str, location: Str) -> Text? {
   path = if parts.path.is_empty() { "/" } else { parts.path }
   "{scheme}://{user}{host.lower_ascii()}{port}{path}{query}"
 }
+
+// No request or header can hold one.
+pub fn has_line_break(text: Str) -> Bool { text.has('\n') or text.has('\r') }
 
 // Whether `location`, once it's completed from `base`, is the same text as `base`, apart from their
 // fragments. Both are as they were written. A whole location needs no completing, and so it keeps

@@ -10,6 +10,7 @@ pub type Location =
   | absent
   | target(Text)
   | correction  // It leads to its own address under another spelling, so it isn't followed.
+  | broken      // The server sent something that isn't an address.
 
 // What an address answered at one moment.
 pub data Capture { address: Text, made: Moment, status: Status, location: Location = :absent }
@@ -34,12 +35,17 @@ pub data BadRow { line: Int, problem: Problem }
 const columns: [Str; 4] = ["url", "timestamp", "status", "location"]
 const cell_ends = ascii_set(",\n")
 
-// Returns a capture for each row, in the file's order.
-pub fn parse(text: Str) -> List<Capture> {
+// Returns a capture for each row, in the file's order. It adds the line of each row with a broken
+// location to `broken_lines`, even if a later row makes it fail.
+pub fn parse(text: Str, edit broken_lines: List<Size>) -> List<Capture> {
   // No row is skipped: if the file is accepted, each row after the header has made a capture.
   spec rows = csv.table_of(csv.without_bom(text, true), ',')
   claim if succeeds { result.size == rows.size - 1 }
   claim if succeeds { parse_row never failed }
+  claim if succeeds {
+    broken_lines.size
+      == (old broken_lines).size + result.count(capture => capture.location is :broken)
+  }
 
   // This isn't a `named_reader`, which would refuse two ignored columns that have one name.
   var reader = csv.reader(text, ',')
@@ -58,6 +64,7 @@ pub fn parse(text: Str) -> List<Capture> {
       fail BadRow { line: reader.line, problem }
     }
 
+    if capture.location is :broken { broken_lines.push(reader.line) }
     all.push(capture)
   }
 
@@ -91,18 +98,20 @@ fn parse_row(row: [Text], names: [Text]) -> Capture {
   made = parse_timestamp(cell(row, names, "timestamp")) else fail Problem.bad_timestamp
   status = parse_status(cell(row, names, "status")) else fail Problem.bad_status
 
-  // Archive indexes write a dash for an empty field.
-  location = cell(row, names, "location")
-  if not is_redirect(status) or location is "" | "-" {
-    return Capture { address: source, made, status }
-  }
+  if not is_redirect(status) { return Capture { address: source, made, status } }
 
-  target = address.resolve(source, location) else fail Problem.bad_location
-  if target == source and not address.repeats_spelling(written, location) {
-    return Capture { address: source, made, status, location: :correction }
-  }
+  location = parse_location(cell(row, names, "location"), source, written)
+  Capture { address: source, made, status, location }
+}
 
-  Capture { address: source, made, status, location: :target(target) }
+// `source` is the redirect's own address, and `written` is how its row spelled that.
+fn parse_location(text: Str, source: Str, written: Str) -> Location {
+  if text is "" | "-" { return :absent }  // Archive indexes write a dash for an empty field.
+  if address.has_line_break(text) { fail Problem.bad_location }
+
+  target = address.resolve(source, text) else return :broken
+  if target == source and not address.repeats_spelling(written, text) { return :correction }
+  :target(target)
 }
 
 // Two stray quotes in one column are valid CSV, and make one cell of all that's between them. That

@@ -1,7 +1,12 @@
 import random
 import ./helpers { answer, date, redirect }
 
-fn parse_rows(rows: Str) -> List<Capture> { parse("url,timestamp,status,location\n{rows}") }
+fn parse_file(text: Str) -> List<Capture> {
+  var broken_lines = List<Size>()
+  parse(text, edit broken_lines)
+}
+
+fn parse_rows(rows: Str) -> List<Capture> { parse_file("url,timestamp,status,location\n{rows}") }
 
 test "rows are read in order, and a location is resolved" {
   expect parse_rows("http://a.org/x/old,2001-02-03,301,new\nHTTP://A.org,1999-12-31,404,\n")
@@ -12,11 +17,11 @@ test "rows are read in order, and a location is resolved" {
 test "columns are found by name, as a spreadsheet writes them" {
   text =
     "\u{feff}Status, URL,note,Location,Timestamp\r\n200,\"http://a.org/a,b\",hi,,2001-02-03\r\n"
-  expect parse(text) == [answer("/a,b", "2001-02-03", 200)]
+  expect parse_file(text) == [answer("/a,b", "2001-02-03", 200)]
 }
 
 test "other columns are ignored, even if two have one name" {
-  expect parse("url,timestamp,status,location,note,note\nhttp://a.org/,2001-02-03,200,,a,b")
+  expect parse_file("url,timestamp,status,location,note,note\nhttp://a.org/,2001-02-03,200,,a,b")
     == [answer("/", "2001-02-03", 200)]
 }
 
@@ -38,12 +43,12 @@ test "extra columns never change what's read" (extras: List<(Extra, u8)>) {
     cells.insert(at, "http://b.org/")
   }
 
-  expect parse("{names.join(",")}\n{cells.join(",")}") == [redirect("/x", "2001-02-03", "/y")]
+  expect parse_file("{names.join(",")}\n{cells.join(",")}") == [redirect("/x", "2001-02-03", "/y")]
 }
 
 test "a column that's read can't be named twice" {
   name = each("url", " Timestamp", "STATUS", "location")
-  expect parse("url,timestamp,status,location,{name}\n") fails BadRow {
+  expect parse_file("url,timestamp,status,location,{name}\n") fails BadRow {
     line: 1,
     problem: :repeated_column,
   }
@@ -67,13 +72,13 @@ test "a bad row is refused, with its line" {
     ("http://a.org/,,200,", Problem.bad_timestamp),
     ("http://a.org/,2001-02-03,-,", Problem.bad_status),
     ("http://a.org/,2001-02-03,600,", Problem.bad_status),
-    ("http://a.org/,2001-02-03,301,http://", Problem.bad_location),
+    ("http://a.org/,2001-02-03,301,\"http://\r/x\"", Problem.bad_location),
   )
   expect parse_rows("http://a.org/,2001-02-03,200,\n\n{row}") fails BadRow(bad)
     and bad == BadRow { line: 4, problem }
 }
 
-expect parse(each("", "url,timestamp,status\n")) fails BadRow { line: 1, problem: :bad_header }
+expect parse_file(each("", "url,timestamp,status\n")) fails BadRow { line: 1, problem: :bad_header }
 expect parse_rows("http://a.org/,2001-02-03") fails csv.ParseError { line: 2, .. }
 expect parse_rows("http://a.org/,2001-02-03,301,/a,b") fails csv.ParseError { line: 2, .. }
 
@@ -109,10 +114,16 @@ fn check_damage(rows: Str, at: Int, inserted: Str) {
     expect capture.address == address.parse(cells[0])
     expect is_spelling_of(cells[1].trim(), capture.made)
     expect capture.status == cells[2].trim().to_int()
-    has_target = capture.status is 300..=303 | 305..=399 and cells[3].trim() is not "" | "-"
-    expect (capture.target() is not none) == has_target
-    if has_target {
-      expect capture.target() == address.resolve(capture.address, cells[3])
+    has_location = capture.status is 300..=303 | 305..=399 and cells[3].trim() is not "" | "-"
+    expect (capture.location is not :absent) == has_location
+    if has_location {
+      leads_to = if capture.location is :correction {
+        some(capture.address)
+      } else {
+        capture.target()
+      }
+
+      expect leads_to == address.resolve(capture.address, cells[3])
     }
   }
 }
@@ -152,18 +163,18 @@ test "two stray quotes can't hide a row" {
     "\"http://a.org/x,2001-02-03,200,,\nhttp://a.org/y\",2001-02-03,404,,",
     "http://a.org/x,2001-02-03,200,,\"a disk\nhttp://a.org/y,2001-02-03,404,,3.5\"",
   )
-  expect parse("url,timestamp,status,location,note\n{rows}") fails BadRow {
+  expect parse_file("url,timestamp,status,location,note\n{rows}") fails BadRow {
     line: 2,
     problem: :hidden_row,
   }
 
-  expect parse(
+  expect parse_file(
     "url,timestamp,status,location,\"note\nhttp://a.org/,2001-02-03T04:05:06Z,200,,3.5\""
   ) fails BadRow { line: 1, problem: :hidden_row }
 }
 
 test "nor can they hide a row that has a mistake" {
-  expect parse(
+  expect parse_file(
     "url,timestamp,status,location,note\nhttp://a.org/x,2001-02-03,200,,\"\nhttp://a.org/x,2002-02-03 10:00,404,,\""
   ) fails BadRow { line: 2, problem: :hidden_row }
 }
@@ -189,7 +200,7 @@ test "stray quotes are refused in any column and order, even beside a faulty cel
       rows[0][quoted].insert(0, "\"")
       rows[row_count - 1][quoted].add("\"")
       lines = [header] + rows.map(cells => cells.join(","))
-      expect parse(lines.join(line_end)) fails BadRow { line: 2, .. }
+      expect parse_file(lines.join(line_end)) fails BadRow { line: 2, .. }
     }
   }
 }
@@ -208,7 +219,7 @@ test "an address of several lines is refused" {
 
 test "a note may have several lines" {
   note = each("seen on\n2001-02-03", "see also,\nhttp://b.org/", "http://b.org/,2001-02-03")
-  expect parse("url,timestamp,status,location,note\nhttp://a.org/,2001-02-03,200,,\"{note}\"")
+  expect parse_file("url,timestamp,status,location,note\nhttp://a.org/,2001-02-03,200,,\"{note}\"")
     == [answer("/", "2001-02-03", 200)]
 }
 

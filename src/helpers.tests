@@ -15,7 +15,7 @@ pub fn redirect(path: Str, day: Str, to: Str) -> Capture {
 // Few addresses, so that generated captures often form chains, loops and fans.
 pub type Page = Int where 0 <= it <= 23
 pub type Year = Int where 2001 <= it <= 2006
-pub type Reply = found | gone | moved(Page) | moved_somewhere | corrected
+pub type Reply = found | gone | moved(Page) | moved_somewhere | corrected | moved_badly
 pub data Sample { page: Page, year: Year, reply: Reply }
 
 fn path_of(page: Page) -> Text { "/{["a", "b"][page % 2]}/{page}" }
@@ -28,6 +28,7 @@ pub fn Sample.capture(self) -> Capture {
     :moved(to) => redirect(path, day, path_of(to))
     :moved_somewhere => answer(path, day, 301)
     :corrected => Capture { ..answer(path, day, 301), location: :correction }
+    :moved_badly => Capture { ..answer(path, day, 301), location: :broken }
   }
 }
 

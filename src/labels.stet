@@ -49,6 +49,7 @@ fn detail(members: [Place]) -> Text {
       note = match capture.location {
         :absent if is_redirect(capture.status) => " with no location"
         :correction => " that only corrects a spelling"
+        :broken => " with a broken location"
         :absent | :target(_) => ""
       }
 

@@ -39,13 +39,24 @@ fn read_captures(file: cli.FileOrDash) -> List<captures.Capture> {
 
   text = bytes.utf8()
     else fail Failure { trouble: :bad_captures, message: "the captures aren't UTF-8 text" }
-  captures.parse(text) catch e {
+  var broken_lines = List<Size>()
+  all = captures.parse(text, edit broken_lines) catch e {
+    warn_of_broken_locations(broken_lines)
     message = match e {
       captures.BadRow(row) => "line {row.line}: {row.problem.message}"
       csv.ParseError(error) => "line {error.line}: {error.kind.message()}"
     }
 
     fail Failure { trouble: :bad_captures, message }
+  }
+
+  warn_of_broken_locations(broken_lines)
+  all
+}
+
+fn warn_of_broken_locations(lines: [Size]) {
+  for line in lines {
+    io.print_error("basins: line {line}: the location isn't an address, so it leads to an unknown")
   }
 }
 

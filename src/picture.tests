@@ -111,6 +111,7 @@ fn Judge.check_detail(self, spot: Spot) {
     if capture_on(@all, address, @on) is some(capture) {
       expect spot.detail.starts_with("{capture.status} ")
       expect spot.detail.contains("corrects a spelling") == (capture.location is :correction)
+      expect spot.detail.contains("broken location") == (capture.location is :broken)
     } else if @all.any(capture => capture.address == address) {
       expect spot.detail == "not captured until later"
     } else {
