@@ -222,6 +222,29 @@ test "a location with a line break still stops the run" with scenarios {
   })
 }
 
+test "the case of an escape's digits makes no difference" with scenarios {
+  with_tool(() => {
+    expect list_in_2012([
+      "http://a.org/café,2010-03-01,200,",
+      "http://a.org/old,2010-03-01,301,/caf%c3%a9",
+      "http://a.org/s?q=%2f&n=5%a,2010-03-01,404,",
+      "http://a.org/find,2010-03-01,301,/s?q=%2F&n=5%a",
+      "http://a.org/~ann/,2010-03-01,200,",
+      "http://a.org/%7eann/,2010-03-01,301,/~ann/",
+      "http://a.org/th%C3%A9,2010-03-01,301,/th%c3%a9",
+    ])
+      == listed([
+        "http://a.org/%7Eann/,page,http://a.org/~ann/,2010-03-01,301,http://a.org/~ann/,0",
+        "http://a.org/caf%C3%A9,page,http://a.org/caf%C3%A9,2010-03-01,200,,",
+        "http://a.org/find,dead end,http://a.org/s?q=%2F&n=5%a,2010-03-01,301,http://a.org/s?q=%2F&n=5%a,0",
+        "http://a.org/old,page,http://a.org/caf%C3%A9,2010-03-01,301,http://a.org/caf%C3%A9,0",
+        "http://a.org/s?q=%2F&n=5%a,dead end,http://a.org/s?q=%2F&n=5%a,2010-03-01,404,,",
+        "http://a.org/th%C3%A9,unknown,http://a.org/th%C3%A9,2010-03-01,301,,",
+        "http://a.org/~ann/,page,http://a.org/~ann/,2010-03-01,200,,",
+      ])
+  })
+}
+
 // Few addresses and days, so that chains, loops and ties are common.
 type Name = a | b | c | d | e
 type Day = Int where 1 <= it <= 4
