@@ -27,6 +27,38 @@ test "what a server can tell apart is kept" {
 expect parse("https://a.org:443/my café") == "https://a.org/my%20caf%C3%A9"
 expect parse(each("", "a.org/x", "a.org:80/x", "/x", "http://", "http://a.org:port/")) is none
 
+// Parts of a path or a query. None begins with a hex digit, which would join the one before it.
+table Piece   | written: Str | shown: Str {
+  word        | "xab"        | "xab"
+  capitals    | "XAb"        | "XAb"
+  accent      | "é"          | "%C3%A9"
+  bare        | "%"          | "%"
+  one_digit   | "%a"         | "%a"
+  first_wrong | "%ga"        | "%ga"
+  last_wrong  | "%ag"        | "%ag"
+  twice       | "%25aa"      | "%25aa"
+  mixed       | "%cF"        | "%CF"
+  question    | "?"          | "?"
+}
+
+test "an escape is shown in upper case, and nothing around it changes" (
+  before: List<Piece>,
+  byte: u8,
+  after: List<Piece>,
+) {
+  start = each("http://a.org/x", "http://a.org/?", "mailto:x")
+  written = [before, after].map(pieces => pieces.map(piece => piece.written).join(""))
+  shown = [before, after].map(pieces => pieces.map(piece => piece.shown).join(""))
+  for digits in [byte.hex(2).lower_ascii(), byte.hex(2).upper_ascii()] {
+    expect resolve("", "{start}{written[0]}%{digits}{written[1]}")
+      == "{start}{shown[0]}%{digits.upper_ascii()}{shown[1]}"
+  }
+}
+
+test "an escape before the path isn't put in upper case" {
+  expect parse("http://ann%c3%a9@münchen.de/%c3%a9") == "http://ann%c3%a9@m%c3%bcnchen.de/%C3%A9"
+}
+
 test "a location is relative to the address that gave it" {
   base = "http://a.org/news/old?id=1"
   expect resolve(base, "new") == "http://a.org/news/new"

@@ -6,7 +6,7 @@ import csv
 pub table Address | canonical: Str           | shouted: Str         | roundabout: Str {
   root            | "http://a.org/"          | "HTTP://A.ORG"       | "http://a.org:80/x/../#top"
   capital         | "http://a.org/X"         | "Http://A.org/X"     | " http://a.org/./X "
-  accented        | "http://a.org/caf%C3%A9" | "http://A.org/café"  | "http://a.org:80/café#menu"
+  accented        | "http://a.org/caf%C3%A9" | "http://A.org/café"  | "http://a.org:80/caf%c3%A9#é"
   file            | "http://a.org/x"         | "HTTP://a.org/x"     | "http://a.org/y/../x#"
   folder          | "http://a.org/x/"        | "http://a.ORG/x/"    | "http://a.org/x/y/.."
   query           | "http://a.org/x?p=1"     | "http://A.org/x?p=1" | "http://a.org:80/x?p=1#p=2"
