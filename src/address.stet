@@ -1,7 +1,7 @@
 // Gives each web address one spelling. Two spellings are the same address if a browser would send
-// the same request for both. Anything that a server can tell apart stays apart, such as a trailing
-// slash or `%7E` for `~`, because sites redirect between those, and merging them would invent
-// loops.
+// the same request for both, apart from the case of a percent escape. Anything else that a server
+// can tell apart stays apart, such as a trailing slash or `%7E` for `~`, because sites redirect
+// between those.
 import url
 
 const needs_escape = ascii_set_where(c => c <= ' ' or c == 0x7f or c is '"' | '<' | '>' | '\\')
@@ -22,8 +22,9 @@ pub fn resolve(base: Str, location: Str) -> Text? {
   whole = try url.resolve_as_written(base, escaped(written))
   parts = try Url.raw_parts(whole)
   scheme = (try parts.scheme).lower_ascii()
-  query = if parts.query is some(given) { "?{given}" } else { "" }
-  host = parts.host else return "{scheme}:{parts.path}{query}"
+  path = with_upper_escapes(parts.path)
+  query = if parts.query is some(given) { "?{with_upper_escapes(given)}" } else { "" }
+  host = parts.host else return "{scheme}:{path}{query}"
 
   user = if parts.userinfo is some(given) { "{given}@" } else { "" }
   port = if parts.port is some(given) and not is_default_port(scheme, given) {
@@ -32,8 +33,7 @@ pub fn resolve(base: Str, location: Str) -> Text? {
     ""
   }
 
-  path = if parts.path.is_empty() { "/" } else { parts.path }
-  "{scheme}://{user}{host.lower_ascii()}{port}{path}{query}"
+  "{scheme}://{user}{host.lower_ascii()}{port}{if path.is_empty() { "/" } else { path }}{query}"
 }
 
 // No request or header can hold one.
@@ -62,6 +62,19 @@ fn verbatim(text: Str) -> Text { escaped(text.cut('#').0.replace("%", "%25")) }
 
 fn is_default_port(scheme: Str, port: Int) -> Bool {
   (scheme == "http" and port == 80) or (scheme == "https" and port == 443)
+}
+
+// A percent sign without two hex digits after it isn't an escape.
+fn with_upper_escapes(text: Str) -> Text {
+  (head, some(rest)) = text.cut('%') else return text
+  var out = "{head}"
+  for piece in rest.split('%') {
+    digits = piece.first_bytes(2)
+    is_escape = digits.size == 2 and digits.parse_digits(16) is not none
+    out.add("%{if is_escape { digits.upper_ascii() } else { digits }}{piece[digits.size..]}")
+  }
+
+  out
 }
 
 // The result is printable ASCII, which the picture relies on to measure its labels.

@@ -15,7 +15,7 @@ test "what a server can tell apart is kept" {
     "http://www.a.org/x/",
     "http://a.org/X",
     "http://a.org:443/x",
-    "http://a.org/%7eann",
+    "http://a.org/%7Eann",
     "http://a.org/100%",
     "http://a.org/x?b=2&a=1",
     "http://a.org/x?",
