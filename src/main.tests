@@ -58,8 +58,18 @@ test "bad captures are refused, and nothing is saved" with scenarios {
     expect run_command(command, input: "{header}http://a.org/")
       == refusal(1, "line 2: a row has a different number of cells than the header")
     write_file("latin", [u8(0xe9)])
-    expect run_command("latin --on 2005-01-01") == refusal(1, "the captures aren't UTF-8 text")
+    expect run_command("latin --on 2005-01-01")
+      == refusal(1, "line 1: the captures aren't UTF-8 text")
     expect read_file("out") is none
+  })
+}
+
+test "a byte that isn't UTF-8 is reported with its line" with scenarios {
+  with_tool(() => {
+    start = "{header}http://a.org/,2001-02-03,200,\nhttp://a.org/caf"
+    write_file("latin", concat([start, [u8(0xe9)], ",2001-02-03,200,\n"]))
+    expect run_command("latin --on 2005-01-01")
+      == refusal(1, "line 3: the captures aren't UTF-8 text")
   })
 }
 
