@@ -73,6 +73,23 @@ test "a byte that isn't UTF-8 is reported with its line" with scenarios {
   })
 }
 
+test "so is the first of them, whatever is around it" (lines: List<Text>, after: List<u8>)
+    with scenarios {
+  // A Latin-1 letter, a character that's cut off by its line's end, and half of a surrogate pair.
+  bad = each(
+    concat([[u8(0xe9)], ","]),
+    concat([[u8(0xc3)], "\n"]),
+    concat([[u8(0xed), 0xa0, 0x80]]),
+  )
+  line_end = each("\n", "\r\n")
+  before = (["\u{feff}\"café"] + lines.map(line => line.replace("\n", ""))).join(line_end)
+  with_tool(() => {
+    write_file("bad", concat([before, bad, after]))
+    expect run_command("bad --on 2005-01-01")
+      == refusal(1, "line {lines.size + 1}: the captures aren't UTF-8 text")
+  })
+}
+
 test "bad arguments are refused, and the captures are never overwritten" with scenarios {
   with_tool(() => {
     expect run_command("in").exit_code == 2
