@@ -29,6 +29,7 @@
 - A location is *broken* if it can't be read as an address, like `http:/b`, `http://`, `///b` or `12:30.html`. Its target is never guessed. It's listed like a redirect with no location, and the picture says that it's broken.
 - Each broken location gets a warning with the line where its row starts, in the file's order, whether or not that capture is used. If a bad row stops the run, the warnings for the rows above it come first.
 - The first bad row stops the run, even if it's dated after the chosen day. A status outside 200 to 599 is bad.
+- A file that isn't UTF-8 is refused before any row is read, with the line of its first bad byte.
 - A quoted cell may have several lines, but it's refused if its pieces, between commas or line breaks, include two of these: a whole address, a timestamp and a status. Two stray quotes would otherwise hide the rows between them. A url or a redirect's location can't have several lines.
 - Times are compared to the microsecond, and a leap second counts as the last instant of its day.
 - A hop to an address with no capture by that day is never marked.

@@ -32,13 +32,18 @@ table Trouble   | exit_code: u8 {
 
 data Failure { trouble: Trouble, message: Text }
 
+fn not_utf8(bytes: [u8]) -> Failure {
+  at = bytes.find_invalid_utf8() else panic("the bytes aren't UTF-8")
+  line = 1 + bytes[..at].count(byte => byte == '\n')
+  Failure { trouble: :bad_captures, message: "line {line}: the captures aren't UTF-8 text" }
+}
+
 fn read_captures(file: cli.FileOrDash) -> List<captures.Capture> {
   bytes = io.reader_or_stdin(file.path()).read_all() catch e {
     fail Failure { trouble: :bad_arguments, message: "{e}" }
   }
 
-  text = bytes.utf8()
-    else fail Failure { trouble: :bad_captures, message: "the captures aren't UTF-8 text" }
+  text = bytes.utf8() else fail not_utf8(bytes)
   var broken_lines = List<Size>()
   all = captures.parse(text, edit broken_lines) catch e {
     warn_of_broken_locations(broken_lines)
