@@ -9,13 +9,16 @@ from collections import Counter
 SVG = "{http://www.w3.org/2000/svg}"
 
 
-def check(name, rows, expected_counts, expected_cards):
+def check(name, rows, expected_counts, expected_cards, broken_lines=()):
     with open("in.csv", "w", encoding="utf-8") as out:
         out.write("url,timestamp,status,location\n")
         for path, status, location in rows:
             out.write(f"http://a.org{path},2010-01-01,{status},{location}\n")
     command = [os.environ["PROGRAM"], "in.csv", "--on", "2012-01-01", "-o", "out.svg"]
-    subprocess.run(command, check=True, timeout=60)
+    run = subprocess.run(command, stderr=subprocess.PIPE, text=True, timeout=60)
+    assert run.returncode == 0, (name, run.stderr[-500:])
+    warned = [warning.split(": ")[1] for warning in run.stderr.splitlines()]
+    assert warned == [f"line {line}" for line in broken_lines], (name, warned[:5])
 
     counts, cards = Counter(), 0
     for group in ET.parse("out.svg").iter(SVG + "g"):
@@ -34,6 +37,13 @@ check(
     + [(f"/new/{i}", 404 if i % 4 == 0 else 200, "") for i in range(n)],
     {"page": n * 3 // 2, "dead_end": n // 2},
     2,
+)
+check(
+    "a fan for each reason to be unknown",
+    [(f"/x/{i}", 301, ["", f"//A.org/x/{i}", "http:/b"][i % 3]) for i in range(n)],
+    {"unknown": n},
+    3,
+    broken_lines=range(4, n + 2, 3),
 )
 
 # None of these can be folded.
