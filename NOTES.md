@@ -1,12 +1,7 @@
 # Notes
 
 ## Open questions
-- **Which addresses count?** The spec doesn't say whether an address exists before its first capture. Here every address in the file counts on every day, whether it was captured or only named as a redirect's target, so that two days' totals can be compared.
-- **How far is "years apart"?** Two whole calendar years or more, in either direction, unless the user says otherwise.
-- **Is every error a dead end?** Any status from 400 up is, even a 403 or a 503 that may have passed. The status is shown, so that the reader can judge.
-- **Should more spellings be one address?** `münchen.de`, `MÜNCHEN.de` and `xn--mnchen-3ya.de` are three hosts here. `\` isn't `/`. So a redirect can end at "never captured" when the page was captured under another spelling. Merging them would mend that.
-- **Must a captured url be on the web?** `file:///x` and `http://a b.org/` are accepted, and counted as addresses. They could be refused.
-- **May a note have several lines?** It may, so stray quotes are found by a guess, given below. That refuses a real note with an address and a date on lines of their own. It misses a row hidden in an ignored column if two of its url, timestamp and status are bad. Refusing every cell of several lines would leave no doubt.
+None.
 
 ## Rules that must always hold
 1. Each address is judged by its latest capture on or before the day I chose, and never by a later one.
@@ -19,7 +14,11 @@
 8. A row with a broken location is always reported, and its address is still counted.
 
 ## Other rules
-- Two spellings are one address if they differ only in the case of the scheme or host, the case of an escape's two hex digits in the path or query, a default port, a fragment, `.` and `..` segments, or a missing `/` after the host. `http` and `https`, `www.`, a trailing slash and an escape for a plain character, such as `%7E` for `~`, all make different addresses, except that `%2e` counts as a dot in a `.` or `..` segment. Only ASCII letters lose their case in a host.
+- Every address in the file counts on every day, whether it was captured or only named as a redirect's target, so that two days' totals can be compared.
+- "Years apart" is two whole calendar years or more, in either direction, unless the user says otherwise.
+- Any status from 400 up is a dead end, even a 403 or a 503 that may have passed. The status is shown, so that the reader can judge.
+- A captured url needn't be on the web, so `file:///x` and `http://a b.org/` are accepted and counted.
+- Two spellings are one address if they differ only in the case of the scheme or host, the case of an escape's two hex digits in the path or query, a default port, a fragment, `.` and `..` segments, or a missing `/` after the host. `http` and `https`, `www.`, a trailing slash and an escape for a plain character, such as `%7E` for `~`, all make different addresses, except that `%2e` counts as a dot in a `.` or `..` segment. Only ASCII letters lose their case in a host, so the forms of an international host stay apart.
 - Spaces, quotes, angle brackets, backslashes and non-ASCII characters in an address are percent-encoded, and shown that way. An escape in a path or a query is shown in upper case, and a `%` without two hex digits after it stays as it is.
 - A redirect is a *correction* if it leads to its own address under another spelling. To tell, a relative location is completed from the url as written, both fragments are dropped, and the two texts are compared. If they're the same, it's a true loop.
 - Completing a location resolves its `.` and `..` segments, but not `%2e`, and changes no other character. A whole location is compared as it's written.

@@ -36,6 +36,10 @@ A UTF-8 CSV file, or `-` for standard input. Rows and columns may be in any orde
 
 A *correction* is a redirect to its own address under another spelling, as from `http://a.org:80/y` to `http://a.org/y`. It doesn't show what was there, so it's never taken for a loop.
 
+### Limits
+- **Only some spellings are merged.** The case of a scheme, a host's ASCII letters or an escape's digits makes no difference, nor does a default port, a fragment or a `.` or `..` segment. `/café` is `/caf%c3%a9`. But `%7E` isn't `~`, `\` isn't `/`, and `münchen.de`, `MÜNCHEN.de` and `xn--mnchen-3ya.de` are three hosts. So a redirect can end at "never captured" when its page was captured under one of those other spellings.
+- **Stray quotes are found by a guess.** Two of them make one cell of all the rows between them, which looks like a note of several lines. Such a cell is refused if its pieces, between commas or line breaks, include two of these: a whole address, a timestamp and a status. That refuses a real note with an address and a date on lines of their own. It misses a row hidden in an ignored column if two of its url, timestamp and status are bad.
+
 ## What's proved, and what isn't
 
 Proved, for any run that finishes:
