@@ -55,6 +55,7 @@ proof fn no_member_repeats(places: [Place], end: Size, members: [Size], i: Int, 
   claim members[i] != members[j]
   decreases members.size - j
 
+  // Only the last member forwards to the end, so an earlier one that equaled it would too.
   prove forwards(places, members[i], members[i + 1]) and members[i + 1] != end
 
   if j + 1 < members.size { no_member_repeats(places, end, members, i + 1, j + 1) }
