@@ -12,9 +12,12 @@ None.
 6. A row that can't be read is reported, and never skipped or guessed at.
 7. An address is shown as a loop only if its redirects never stop, and never because of a correction.
 8. A row with a broken location is always reported, and its address is still counted.
+9. A revisit never borrows from a later capture, another address or another digest.
+10. Every CDX row becomes a capture, is counted as set aside, or stops the run.
+11. The same captures in the same order give the same list and picture, as CSV or CDX, in one file or many.
 
 ## Other rules
-- Every address in the file counts on every day, whether it was captured or only named as a redirect's target, so that two days' totals can be compared.
+- Every address in the files counts on every day, whether it was captured or only named as a redirect's target, so that two days' totals can be compared.
 - "Years apart" is two whole calendar years or more, in either direction, unless the user says otherwise.
 - Any status from 400 up is a dead end, even a 403 or a 503 that may have passed. The status is shown, so that the reader can judge.
 - A captured url needn't be on the web, so `file:///x` and `http://a b.org/` are accepted and counted.
@@ -22,13 +25,22 @@ None.
 - Spaces, quotes, angle brackets, backslashes and non-ASCII characters in an address are percent-encoded, and shown that way. An escape in a path or a query is shown in upper case, and a `%` without two hex digits after it stays as it is.
 - A redirect is a *correction* if it leads to its own address under another spelling. To tell, a relative location is completed from the url as written, both fragments are dropped, and the two texts are compared. If they're the same, it's a true loop.
 - Completing a location resolves its `.` and `..` segments, but not `%2e`, and changes no other character. A whole location is compared as it's written.
-- Of two captures of one address at the same instant, a correction gives way to one that isn't. Other ties go to the later row. A date with no time means midnight, so two such rows for one day tie.
+- Of two captures of one address at the same instant, a revisit with no original gives way to every other kind, and a correction to all the rest. Other ties go to the later row. A date with no time means midnight, so two such rows for one day tie.
 - An address whose chosen capture is a correction is unknown, and ends at itself. The list gives its date and status, with no location or years, and the picture says that it only corrects a spelling.
 - A location counts only on a 3xx row other than 304. A location of `-` is empty.
 - A location is *broken* if it can't be read as an address, like `http:/b`, `http://`, `///b` or `12:30.html`. Its target is never guessed. It's listed like a redirect with no location, and the picture says that it's broken.
 - Each broken location gets a warning with the line where its row starts, in the file's order, whether or not that capture is used. If a bad row stops the run, the warnings for the rows above it come first.
 - The first bad row stops the run, even if it's dated after the chosen day. A status outside 200 to 599 is bad.
-- A file that isn't UTF-8 is refused before any row is read, with the line of its first bad byte.
+- A file that isn't UTF-8 is refused before any of its rows is read, with the line of its first bad byte, even if that row would be set aside.
+- Several files are read in the order given, as if their rows were one file's, and the first that's bad or can't be read stops the run. A message about a line then names its file as given, so standard input is `-`. A file may be given twice, but `-` may not.
+- A file is CDX if its first line that isn't blank begins with the word `CDX` and has no comma. Any other is CSV, even if its first column is named `CDX`. A byte-order mark is ignored.
+- A CDX header is the word `CDX` and single ASCII letters, whose case matters. It needs `a`, `b`, `s` and `r`, and can't repeat those, `m` or `k`. It sets the fields as far as the next header or the end of its file. Any other line that isn't blank is a row, even if its first field is `CDX`.
+- Only spaces separate CDX fields, and `-` is empty. A row with the wrong number of fields is bad, even if it would be set aside.
+- A CDX row is *set aside* if its url begins with `dns:`, `filedesc:`, `metadata:`, `urn:`, `warcinfo:` or `whois:`, in any case, or if it has no status and its media type isn't exactly `warc/revisit`. Its other fields aren't checked, and it names no address. A CSV row is never set aside.
+- A `warc/revisit` row with a status is an ordinary capture. One without is a capture at its own time and row, which takes its status and location from its *original*: the latest capture in any file, made at or before it, with a status of its own and the same address and digest. Ties go as usual. Digests are compared as written, a missing one matches nothing, and a CSV row has none.
+- Such a revisit's own location is ignored. It's a correction, or broken, just if its original is, however its own url is spelled, and it gets no second warning.
+- An address whose chosen capture is a revisit with no original is unknown, and ends at itself. The list gives only its date, and the picture says "revisit with no original". A hop from or to any revisit is measured by the revisit's own date.
+- The counts of rows set aside and of revisits with no original cover all files and dates. They're printed in that order, after any warnings, once all files are accepted, even if the output then can't be written. A count of zero is left out.
 - A quoted cell may have several lines, but it's refused if its pieces, between commas or line breaks, include two of these: a whole address, a timestamp and a status. Two stray quotes would otherwise hide the rows between them. A url or a redirect's location can't have several lines.
 - Times are compared to the microsecond, and a leap second counts as the last instant of its day.
 - A hop to an address with no capture by that day is never marked.
@@ -37,5 +49,6 @@ None.
 - Similar ends, and similar loops, are folded into one tree. A branch that points at a fan forwards to one of its addresses, and its tooltip and `--list` say which.
 - Similar addresses that forward to each other in single file are folded into a chain, unless they're in a loop.
 - A label longer than 56 characters loses its middle, and a tooltip lists at most 20 addresses.
+- Each fate in the bar of shares is labeled with its name and its percentage of the addresses. That's rounded to the nearest whole number, so they may not add up to 100, and a share that would round to none or all, but isn't, is shown as <1% or >99%.
 - For an address that drains into a loop, `ends_at` in the list is one member of that loop, and the same one for all of them.
-- `-o` refuses to overwrite any file whose first row names the four columns of captures, or a file that it can't read to find out.
+- `-o` refuses to overwrite any file whose first row names the four columns of captures, any CDX file, even one with a bad header, or a file that it can't read to find out.
