@@ -10,9 +10,11 @@ import ./fates
 import ./listing
 import ./picture
 
+type Files = List<cli.FileOrDash> where it.size > 0
+
 // Draws where a preserved site's addresses end up on a chosen day, as an SVG.
 data Options {
-  file: cli.FileOrDash,  // a CSV file with the columns url, timestamp, status and location, or -
+  files: Files,  // CSV files with the columns url, timestamp, status and location, or -
   day: time.Date,  // the day to examine, as YYYY-MM-DD
   out: cli.File?,  // save to this file, and don't print
   fan_size: fans.FanSize = 5,  // fold similar addresses when there are at least this many
@@ -21,7 +23,7 @@ data Options {
 }
 
 Options is cli.Cli {
-  file as "CAPTURES", day as "--on DAY", out as "-o --out FILE"
+  files as "CAPTURES", day as "--on DAY", out as "-o --out FILE"
 }
 
 table Trouble   | exit_code: u8 {
@@ -32,37 +34,58 @@ table Trouble   | exit_code: u8 {
 
 data Failure { trouble: Trouble, message: Text }
 
-fn not_utf8(bytes: [u8]) -> Failure {
-  at = bytes.find_invalid_utf8() else panic("the bytes aren't UTF-8")
-  line = 1 + bytes[..at].count(byte => byte == '\n')
-  Failure { trouble: :bad_captures, message: "line {line}: the captures aren't UTF-8 text" }
+// Words a message about a line. Its file only has a `name` if it's one of several.
+fn about_line(name: Str?, line: Int, message: Str) -> Text {
+  file = if name is some(given) { "{system.unquoted_line(given)}: " } else { "" }
+  "{file}line {line}: {message}"
 }
 
-fn read_captures(file: cli.FileOrDash) -> List<captures.Capture> {
+fn not_utf8(bytes: [u8], name: Str?) -> Failure {
+  at = bytes.find_invalid_utf8() else panic("the bytes aren't UTF-8")
+  line = 1 + bytes[..at].count(byte => byte == '\n')
+  Failure {
+    trouble: :bad_captures,
+    message: about_line(name, line, "the captures aren't UTF-8 text"),
+  }
+}
+
+fn read_all_captures(files: [cli.FileOrDash]) -> List<captures.Capture> {
+  if files.count(file => file.path() is none) > 1 {
+    fail Failure { trouble: :bad_arguments, message: "- can only be given once" }
+  }
+
+  var all = List<captures.Capture>()
+  for file in files {
+    all.append(read_captures(file, if files.size > 1 { some(file.text()) } else { none }))
+  }
+
+  all
+}
+
+fn read_captures(file: cli.FileOrDash, name: Str?) -> List<captures.Capture> {
   bytes = io.reader_or_stdin(file.path()).read_all() catch e {
     fail Failure { trouble: :bad_arguments, message: "{e}" }
   }
 
-  text = bytes.utf8() else fail not_utf8(bytes)
+  text = bytes.utf8() else fail not_utf8(bytes, name)
   var broken_lines = List<Size>()
   all = captures.parse(text, edit broken_lines) catch e {
-    warn_of_broken_locations(broken_lines)
+    warn_of_broken_locations(broken_lines, name)
     message = match e {
-      captures.BadRow(row) => "line {row.line}: {row.problem.message}"
-      csv.ParseError(error) => "line {error.line}: {error.kind.message()}"
+      captures.BadRow(row) => about_line(name, row.line, row.problem.message)
+      csv.ParseError(error) => about_line(name, error.line, "{error.kind.message()}")
     }
 
     fail Failure { trouble: :bad_captures, message }
   }
 
-  warn_of_broken_locations(broken_lines)
+  warn_of_broken_locations(broken_lines, name)
   all
 }
 
-fn warn_of_broken_locations(lines: [Size]) {
-  for line in lines {
-    io.print_error("basins: line {line}: the location isn't an address, so it leads to an unknown")
-  }
+fn warn_of_broken_locations(lines: [Size], name: Str?) {
+  warning = "the location isn't an address, so it leads to an unknown"
+  for line in lines { io.print_error("basins: {about_line(name, line, warning)}") }
 }
 
 // This looks inside the file, since captures that are piped in have no name to compare with it.
@@ -84,7 +107,7 @@ fn refuse_to_overwrite_captures(out: Path) {
 
 fn run(options: Options) {
   if options.out is some(out) { refuse_to_overwrite_captures(out.path()) }
-  places = fates.on_day(read_captures(options.file), options.day)
+  places = fates.on_day(read_all_captures(options.files), options.day)
   rules = fans.Rules { fan_size: options.fan_size, gap_years: options.gap_years }
   output = if options.list { listing.text(places) } else { picture.svg(places, options.day, rules) }
   io.save_or_print(options.out?.path(), add => add(output)) catch e {

@@ -436,3 +436,41 @@ test "the picture says why each address is unknown, even in a fan" (mysteries: [
     }
   })
 }
+
+const broken_warning = "the location isn't an address, so it leads to an unknown"
+
+test "the rows of several files count as one file's, in the order given" with scenarios {
+  with_tool(() => {
+    write_file("gone", "{header}http://a.org/x,2010-01-01,404,")
+    input = "status,url,location,timestamp\n200,http://a.org/x,,2010-01-01"
+    expect run_command("gone - --on 2012-06-30 --list", input: input)
+      == listed(["http://a.org/x,page,http://a.org/x,2010-01-01,200,,"])
+    expect run_command("gone - gone --on 2012-06-30 --list", input: input)
+      == listed(["http://a.org/x,dead end,http://a.org/x,2010-01-01,404,,"])
+  })
+}
+
+test "there has to be a file, each has to be readable, and only one can be -" with scenarios {
+  with_tool(() => {
+    expect run_command("--on 2005-01-01", input: site).exit_code == 2
+    expect run_command("in x --on 2005-01-01") == refusal(2, "\"x\": no such file or folder")
+    expect run_command("- in - --on 2005-01-01", input: "bad")
+      == refusal(2, "- can only be given once")
+  })
+}
+
+test "with several files, each message about a line names its file as given" with scenarios {
+  (row, message) = each(
+    (concat(["http://a.org/,2001-01-01,OK,"]), "the status must be a number from 200 to 599"),
+    (concat(["http://a.org/"]), "a row has a different number of cells than the header"),
+    (concat([[u8(0xe9)]]), "the captures aren't UTF-8 text"),
+  )
+  with_tool(() => {
+    write_file("été", concat([header, row]))
+    input = "{header}\nhttp://a.org/,2001-01-01,301,///b"
+    expect run_command("in - ./été in --on 2005-01-01", input: input) == CommandResult {
+      exit_code: 1,
+      stderr: "basins: -: line 3: {broken_warning}\nbasins: ./été: line 2: {message}\n",
+    }
+  })
+}

@@ -26,6 +26,11 @@ END
 expect_exit 0 "$PROGRAM" in --on 2005-01-01 --list -o saved
 expect_text saved 'http://a.org/old,page,http://a.org/new'
 
+# The limits in package.stet have to let it read every file that's named.
+printf 'url,timestamp,status,location\nhttp://a.org/new,2004-02-04,404,\n' > 'and more'
+expect_exit 0 "$PROGRAM" in --on 2005-01-01 'and more' --list
+expect_text out 'http://a.org/old,dead end,http://a.org/new'
+
 # The shell opens the captures here, so the command never sees their name.
 expect_exit 2 "$PROGRAM" - --on 2005-01-01 -o in < in
 expect_text in 'url,timestamp,status,location'
