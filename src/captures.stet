@@ -1,4 +1,4 @@
-// Reads the archivist's CSV file of captures.
+// Says what a capture is and what its fields mean, and reads a CSV file of them.
 import csv
 import time
 import ./address
@@ -20,14 +20,17 @@ pub fn Capture.target(self) -> Text? {
   if @location is :target(target) { target } else { none }
 }
 
-pub table Problem | message: Str {
-  bad_header      | "the first row must name the columns url, timestamp, status and location"
-  repeated_column | "only one column each can be named url, timestamp, status and location"
-  bad_url         | "the url must be a whole address, such as http://example.org/news"
-  bad_timestamp   | "the timestamp must be like 2009-03-01, 20090301142500 or 2009-03-01T14:25:00Z"
-  bad_status      | "the status must be a number from 200 to 599"
-  bad_location    | "the location isn't an address"
-  hidden_row      | "a quoted cell has another row inside it, so look for a stray quote"
+pub table Problem   | message: Str {
+  bad_header        | "the first row must name the columns url, timestamp, status and location"
+  repeated_column   | "only one column each can be named url, timestamp, status and location"
+  bad_url           | "the url must be a whole address, such as http://example.org/news"
+  bad_timestamp     | "the timestamp must be like 2009-03-01, 20090301142500 or 2009-03-01T14:25:00Z"
+  bad_status        | "the status must be a number from 200 to 599"
+  bad_location      | "the location isn't an address"
+  hidden_row        | "a quoted cell has another row inside it, so look for a stray quote"
+  bad_cdx_header    | "a CDX header must have a letter for each field, including a, b, s and r"
+  repeated_letter   | "a CDX header can only have one each of the letters a, b, s, r, m and k"
+  wrong_field_count | "a row has a different number of fields than its header"
 }
 
 pub data BadRow { line: Int, problem: Problem }
@@ -93,14 +96,24 @@ fn parse_header(row: [Text]) -> List<Text> {
 fn parse_row(row: [Text], names: [Text]) -> Capture {
   if row.any(hides_row) { fail Problem.hidden_row }
 
-  written = cell(row, names, "url")
+  parse_fields(
+    cell(row, names, "url"),
+    cell(row, names, "timestamp"),
+    cell(row, names, "status"),
+    cell(row, names, "location"),
+  )
+}
+
+// The fields mean the same in CSV and in CDX.
+pub fn parse_fields(url: Str, timestamp: Str, status_text: Str, location_text: Str) -> Capture {
+  written = url.trim()
   source = address.parse(written) else fail Problem.bad_url
-  made = parse_timestamp(cell(row, names, "timestamp")) else fail Problem.bad_timestamp
-  status = parse_status(cell(row, names, "status")) else fail Problem.bad_status
+  made = parse_timestamp(timestamp.trim()) else fail Problem.bad_timestamp
+  status = parse_status(status_text.trim()) else fail Problem.bad_status
 
   if not is_redirect(status) { return Capture { address: source, made, status } }
 
-  location = parse_location(cell(row, names, "location"), source, written)
+  location = parse_location(location_text.trim(), source, written)
   Capture { address: source, made, status, location }
 }
 
@@ -127,7 +140,7 @@ fn hides_row(text: Text) -> Bool {
 }
 
 fn cell(row: [Text], names: [Text], column: Str) -> Str {
-  row[names.find(column) else panic("the header was checked")].trim()
+  row[names.find(column) else panic("the header was checked")]
 }
 
 // 304 Not Modified says that the page is still there.

@@ -5,6 +5,7 @@ import io
 import system
 import time
 import ./captures
+import ./cdx { Contents }
 import ./fans
 import ./fates
 import ./listing
@@ -14,12 +15,13 @@ type Files = List<cli.FileOrDash> where it.size > 0
 
 // Draws where a preserved site's addresses end up on a chosen day, as an SVG.
 data Options {
-  files: Files,  // CSV files with the columns url, timestamp, status and location, or -
-  day: time.Date,  // the day to examine, as YYYY-MM-DD
-  out: cli.File?,  // save to this file, and don't print
-  fan_size: fans.FanSize = 5,  // fold similar addresses when there are at least this many
+  // CDX indexes, CSV files with the columns url, timestamp, status and location, or -
+  files: Files,
+  day: time.Date,                // the day to examine, as YYYY-MM-DD
+  out: cli.File?,                // save to this file, and don't print
+  fan_size: fans.FanSize = 5,    // fold similar addresses when there are at least this many
   gap_years: fans.GapYears = 2,  // mark hops whose captures are at least this many years apart
-  list: Bool,  // list every address as CSV, in place of the picture
+  list: Bool,                    // list every address as CSV, in place of the picture
 }
 
 Options is cli.Cli {
@@ -54,22 +56,34 @@ fn read_all_captures(files: [cli.FileOrDash]) -> List<captures.Capture> {
     fail Failure { trouble: :bad_arguments, message: "- can only be given once" }
   }
 
-  var all = List<captures.Capture>()
+  var all = List<captures.Capture>(), set_aside = 0
   for file in files {
-    all.append(read_captures(file, if files.size > 1 { some(file.text()) } else { none }))
+    contents = read_captures(file, if files.size > 1 { some(file.text()) } else { none })
+    set_aside += contents.set_aside
+    all.append(contents.captures)
   }
 
+  report_count("rows set aside", set_aside)
   all
 }
 
-fn read_captures(file: cli.FileOrDash, name: Str?) -> List<captures.Capture> {
+fn report_count(what: Str, count: Int) {
+  if count > 0 { io.print_error("basins: {what}: {count}") }
+}
+
+fn parse(text: Str, edit broken_lines: List<Size>) -> Contents {
+  if cdx.has_header(text) { return cdx.parse(text, edit broken_lines) }
+  Contents { captures: captures.parse(text, edit broken_lines) }
+}
+
+fn read_captures(file: cli.FileOrDash, name: Str?) -> Contents {
   bytes = io.reader_or_stdin(file.path()).read_all() catch e {
     fail Failure { trouble: :bad_arguments, message: "{e}" }
   }
 
   text = bytes.utf8() else fail not_utf8(bytes, name)
   var broken_lines = List<Size>()
-  all = captures.parse(text, edit broken_lines) catch e {
+  contents = parse(text, edit broken_lines) catch e {
     warn_of_broken_locations(broken_lines, name)
     message = match e {
       captures.BadRow(row) => about_line(name, row.line, row.problem.message)
@@ -80,7 +94,7 @@ fn read_captures(file: cli.FileOrDash, name: Str?) -> List<captures.Capture> {
   }
 
   warn_of_broken_locations(broken_lines, name)
-  all
+  contents
 }
 
 fn warn_of_broken_locations(lines: [Size], name: Str?) {
@@ -90,9 +104,10 @@ fn warn_of_broken_locations(lines: [Size], name: Str?) {
 
 // This looks inside the file, since captures that are piped in have no name to compare with it.
 fn holds_captures(path: Path) -> Bool {
-  io.stat(path) is some(stat)
-    and stat.kind is :file
-    and captures.has_header(io.read(path).utf8_lossy())
+  stat = io.stat(path) else return false
+  if stat.kind is not :file { return false }
+  text = io.read(path).utf8_lossy()
+  cdx.has_header(text) or captures.has_header(text)
 }
 
 fn refuse_to_overwrite_captures(out: Path) {

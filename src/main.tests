@@ -110,6 +110,8 @@ test "a file of captures is never overwritten, however the input arrives" with s
     "\u{feff}Status, URL,note,Location,Timestamp\r\n200,http://a.org/,hi,,2001-02-03\r\n",
     "\n\"a note\non two lines\",{header},http://a.org/,2001-02-03,200,",
     "{site}\na bad \"row",
+    " CDX a b m s k r\nhttp://a.org/y 20100101000000 text/html 200 AAA -\n",
+    "\u{feff}CDX a b s R\r\n",
   )
   (source, format) = (each("kept", "-", "in"), each("", " --list"))
   with_tool(() => {
@@ -148,10 +150,10 @@ fn warnings(lines: [Int]) -> Text {
     .join("")
 }
 
-fn listed(rows: [Str], broken_lines: [Int] = []) -> CommandResult {
+fn listed(rows: [Str], broken_lines: [Int] = [], notes: [Str] = []) -> CommandResult {
   CommandResult {
     stdout: "url,fate,ends_at,captured,status,location,years_apart\n{rows.join("\n")}\n",
-    stderr: warnings(broken_lines),
+    stderr: warnings(broken_lines) + notes.map(note => "basins: {note}\n").join(""),
   }
 }
 
@@ -472,5 +474,79 @@ test "with several files, each message about a line names its file as given" wit
       exit_code: 1,
       stderr: "basins: -: line 3: {broken_warning}\nbasins: ./été: line 2: {message}\n",
     }
+  })
+}
+
+fn write_lines(name: Str, lines: [Str]) { write_file(name, "{lines.join("\n")}\n") }
+
+test "a CDX file is read by its latest header, and its bookkeeping is set aside" with scenarios {
+  with_tool(() => {
+    write_lines("a.cdx", [
+      " CDX N b a m s k r M S V g",
+      "dns:a.org 20100301115900 dns:a.org text/dns 1 DDD - - 60 0 a.warc.gz",
+      "org,a)/new 20100301120000 http://a.org/new text/html 200 AAA - - 900 60 a.warc.gz",
+      "org,a)/log 20100301120000 http://a.org/log application/warc-fields - BBB - - 90 960 a.warc.gz",
+      "",
+      "CDX r s b a\r",
+      "/new  301 20070101000000 http://a.org/\"old\r",
+    ])
+    expect run_command("a.cdx --on 2012-06-30 --list")
+      == listed(
+        [
+          "http://a.org/%22old,page,http://a.org/new,2007-01-01,301,http://a.org/new,3",
+          "http://a.org/new,page,http://a.org/new,2010-03-01,200,,",
+        ],
+        notes: ["rows set aside: 2"],
+      )
+  })
+}
+
+test "CSV and CDX files can be mixed" with scenarios {
+  with_tool(() => {
+    write_file(
+      "first.csv",
+      "{header}http://a.org/x,2010-01-01,404,\nhttp://a.org/old,2009-01-01,301,/x\n",
+    )
+    write_file("last.csv", "{header}http://a.org/y,2010-01-01,503,\n")
+    input =
+      " CDX a b s r\nhttp://a.org/x 20100101000000 200 -\nhttp://a.org/y 20100101000000 200 -\n"
+    expect run_command("first.csv - last.csv --on 2012-06-30 --list", input: input) == listed([
+      "http://a.org/old,page,http://a.org/x,2009-01-01,301,http://a.org/x,1",
+      "http://a.org/x,page,http://a.org/x,2010-01-01,200,,",
+      "http://a.org/y,dead end,http://a.org/y,2010-01-01,503,,",
+    ])
+  })
+}
+
+test "a CSV file has no bookkeeping, even if its first column is named CDX" with scenarios {
+  with_tool(() => {
+    expect run_command(
+      "- --on 2012-06-30 --list",
+      input: "CDX a,{header},whois://a.org/,2010-01-01,200,",
+    ) == listed(["whois://a.org/,page,whois://a.org/,2010-01-01,200,,"])
+    expect list_in_2012(["http://a.org/,2010-01-01,,"])
+      == refusal(1, "line 2: the status must be a number from 200 to 599")
+  })
+}
+
+test "a bad CDX row or header stops the run, and no count is printed" with scenarios {
+  with_tool(() => {
+    write_file("a.csv", "{header}http://a.org/x,2010-01-01,200,\n")
+    write_lines("b.cdx", [
+      " CDX a b m s k r",
+      "http://a.org/y 20100101000000 text/html 200 AAA -",
+      "",
+      "dns:a.org 20100101000000 text/dns",
+    ])
+    for first in ["a.csv", "-"] {
+      expect run_command("{first} b.cdx --on 2012-06-30 --list", input: "CDX a b s r\ndns:a - - -")
+        == refusal(1, "b.cdx: line 4: a row has a different number of fields than its header")
+    }
+
+    write_lines("a.cdx", [" CDX a b s R", "http://a.org/x 20100101000000 200 -"])
+    expect run_command("a.cdx --on 2012-06-30 --list") == refusal(
+      1,
+      "line 1: a CDX header must have a letter for each field, including a, b, s and r",
+    )
   })
 }

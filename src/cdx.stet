@@ -1,0 +1,101 @@
+// Reads a crawler's CDX index of captures.
+import ./captures { BadRow, Capture, Problem }
+
+pub data Contents { captures: List<Capture> = [], set_aside: Int = 0 }
+
+const letters_read: [Str; 6] = ["a", "b", "s", "r", "m", "k"]
+
+const bookkeeping_schemes: [Str; 6] = [
+  "dns:", "filedesc:", "metadata:", "urn:", "warcinfo:", "whois:",
+]
+
+// Whether the text starts as a CDX file does, even if its header is bad. A comma shows that it's
+// the header of a CSV file, whose first column may have any name.
+pub fn has_header(text: Str) -> Bool {
+  line = text.trim_prefix("\u{feff}").trim_start().cut('\n').0
+  line.words().first() == "CDX" and not line.has(',')
+}
+
+// Returns the captures in the file's order. It adds the line of each row with a broken location to
+// `broken_lines`, even if a later row makes it fail.
+pub fn parse(text: Str, edit broken_lines: List<Size>) -> Contents {
+  var contents = Contents {}, latest_header: Header? = none
+  for at, written in text.lines() {
+    if written.is_blank() { continue }
+    (line, fields) = (at + 1, fields_of(written))
+    if is_header(fields) {
+      latest_header = parse_header(fields[1..]) catch problem { fail BadRow { line, problem } }
+      continue
+    }
+
+    header = latest_header else fail BadRow { line, problem: :bad_cdx_header }
+    row = parse_row(fields, header) catch problem { fail BadRow { line, problem } }
+    if take row is some(capture) {
+      if capture.location is :broken { broken_lines.push(line) }
+      contents.captures.push(capture)
+    } else {
+      contents.set_aside += 1
+    }
+  }
+
+  contents
+}
+
+// This isn't `words`, which would also split a url at a tab.
+fn fields_of(line: Str) -> List<Str> { line.split(' ').filter(field => not field.is_empty()) }
+
+// A row's first field could be CDX too, as a digest or a file's name, but its others aren't
+// letters.
+fn is_header(fields: [Str]) -> Bool {
+  fields is ["CDX", ..] and fields[1..].all(field => field.size == 1 and field[0].is_letter())
+}
+
+// How many fields a row has, and the positions of those that are read.
+data Header {
+  size: Size,
+  url: Size,
+  timestamp: Size,
+  status: Size,
+  location: Size,
+  media_type: Size?,
+}
+
+fn parse_header(letters: [Str]) -> Header {
+  if letters_read.any(letter => letters.count(other => other == letter) > 1) {
+    fail Problem.repeated_letter
+  }
+
+  Header {
+    size: letters.size,
+    url: letters.find("a") else fail Problem.bad_cdx_header,
+    timestamp: letters.find("b") else fail Problem.bad_cdx_header,
+    status: letters.find("s") else fail Problem.bad_cdx_header,
+    location: letters.find("r") else fail Problem.bad_cdx_header,
+    media_type: letters.find("m"),
+  }
+}
+
+// Returns none for a row that's set aside.
+fn parse_row(fields: [Str], header: Header) -> Capture? {
+  if fields.size != header.size { fail Problem.wrong_field_count }
+
+  (url, status) = (field_at(fields, header.url), field_at(fields, header.status))
+  is_revisit = field_at(fields, header.media_type) == "warc/revisit"
+  if has_bookkeeping_scheme(url) or (status.is_empty() and not is_revisit) { return none }
+
+  captures.parse_fields(
+    url,
+    field_at(fields, header.timestamp),
+    status,
+    field_at(fields, header.location),
+  )
+}
+
+// A field that the header doesn't have is empty too.
+fn field_at(fields: [Str], position: Size?) -> Str {
+  if position is some(at) and fields[at] != "-" { fields[at] } else { "" }
+}
+
+fn has_bookkeeping_scheme(url: Str) -> Bool {
+  bookkeeping_schemes.any(scheme => url.first_bytes(scheme.size).equals_no_case_ascii(scheme))
+}

@@ -1,0 +1,90 @@
+import random
+import ./helpers { answer, redirect }
+
+fn parse_file(text: Str) -> Contents {
+  var broken_lines = List<Size>()
+  parse(text, edit broken_lines)
+}
+
+fn parse_rows(rows: Str) -> Contents { parse_file(" CDX a b m s r\n{rows}") }
+
+test "a CDX file is known by its first word, unless that begins a CSV header" {
+  expect has_header(each("CDX", "   CDX a b s r\nx,y", "\u{feff} CDX a b\r\n", "\n \r\nCDX url"))
+  expect not has_header(each("", "cdx a b s r", "CDXJ a b s r", "x\n CDX a b s r"))
+  expect not has_header("{each("CDX", "CDX file", " CDX a b s r ")},url,timestamp,status,location")
+}
+
+test "fields are found by their letters, in any order and with any spacing" (seed: u64) {
+  var rng = random.new(seed), text = "\u{feff}"
+  var fields: List<(Str, Str)> = [
+    ("a", "http://a.org/x"),
+    ("b", "20010203000000"),
+    ("s", "301"),
+    ("r", "y"),
+    ("m", "-"),
+    ("S", "404"),
+    ("R", "/z"),
+    ("M", "warc/revisit"),
+    ("g", "CDX"),
+    ("g", "dns:a.org"),
+  ]
+  for line_end in ["\n", "\r\n", " \n \t\r\n\n"] {
+    rng.shuffle(edit fields)
+    (indent, gap) = (" ".repeat(rng.below(3)), " ".repeat(1 + rng.below(3)))
+    text.add("{indent}CDX{gap}{fields.map(field => field.0).join(gap)}{line_end}")
+    text.add("{indent}{fields.map(field => field.1).join(gap)}{line_end}")
+  }
+
+  expect parse_file(text)
+    == Contents { captures: List.filled(3, redirect("/x", "2001-02-03", "/y")) }
+}
+
+test "nothing is quoted, and only a space ends a field" {
+  expect parse_rows("http://a.org/\"a,\tb 2001-02-03 - 302 -").captures
+    == [answer("/%22a,%09b", "2001-02-03", 302)]
+}
+
+test "a bad header is refused, wherever it is" {
+  (letters, problem) = each(
+    (each("", "A b s r", "a B s r", "a b S r", "a b s R"), Problem.bad_cdx_header),
+    ("a b s r m k {each("a", "b", "s", "r", "m", "k")}", Problem.repeated_letter),
+  )
+  before = each(0..2)
+  expect parse_file("{" CDX a b s r\n".repeat(before)} CDX {letters}") fails BadRow(bad)
+    and bad == BadRow { line: before + 1, problem }
+}
+
+expect parse_file("\nCDX a b s r digest") fails BadRow { line: 2, problem: :bad_cdx_header }
+
+test "a bad row is refused, with its line" {
+  (row, problem) = each(
+    ("http://a.org/ 20010203000000 - 200", Problem.wrong_field_count),
+    ("http://a.org/a b 20010203000000 - 200 -", Problem.wrong_field_count),
+    ("dns:a.org 20010203000000 text/dns -", Problem.wrong_field_count),
+    ("CDX a b s r digest", Problem.wrong_field_count),
+    ("- 20010203000000 - 200 -", Problem.bad_url),
+    ("dnsx:a.org 20010203000000 - 200 -", Problem.bad_url),
+    ("http://a.org/ - - 200 -", Problem.bad_timestamp),
+    ("http://a.org/ 20010203000000 - 0 -", Problem.bad_status),
+    ("http://a.org/ 20010203000000 warc/revisit 600 -", Problem.bad_status),
+    ("http://a.org/ 20010203000000 - 301 /x\r/y", Problem.bad_location),
+  )
+  expect parse_rows("dns:a.org - - - -\r\n\n{row}\n") fails BadRow(bad)
+    and bad == BadRow { line: 4, problem }
+}
+
+test "a bookkeeping url is set aside, whatever its other fields are" {
+  scheme = each("dns:", "filedesc:", "metadata:", "urn:", "warcinfo:", "whois:")
+  url = each("{scheme}", "{scheme.upper_ascii()}//a.org/")
+  rest = each("never ? 1 ///b", "20010203000000 - 301 ///b", "20010203000000 warc/revisit - -")
+  var broken_lines = List<Size>()
+  expect parse(" CDX a b m s r\n{url} {rest}", edit broken_lines) == Contents { set_aside: 1 }
+  expect broken_lines.is_empty()
+  expect parse_rows("http://a.org/{scheme} 20010203000000 - 301 {scheme}x").set_aside == 0
+}
+
+test "so is a row with no status that isn't a revisit" {
+  expect parse_rows("bad never {each("text/html", "-", "WARC/Revisit")} - /x")
+    == Contents { set_aside: 1 }
+  expect parse_file("CDX a b s r\nhttp://a.org/ 20010203000000 - -") == Contents { set_aside: 1 }
+}
