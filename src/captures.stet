@@ -12,9 +12,16 @@ pub type Location =
   | correction  // It leads to its own address under another spelling, so it isn't followed.
   | broken      // The server sent something that isn't an address.
 
-// What an address answered at one moment.
-pub data Capture { address: Text, made: Moment, status: Status, location: Location = :absent }
-  where location is :absent or is_redirect(status)
+// What an address answered at one moment. Only a revisit can be without a status.
+pub data Capture { address: Text, made: Moment, status: Status?, location: Location = :absent }
+  where location is :absent or (status is some(code) and is_redirect(code))
+
+// Of two captures of one address, the one of higher rank is used, or else the later row. At one
+// instant, a correction doesn't show what was there, and a revisit with no original shows even
+// less.
+pub fn Capture.rank(self) -> (Moment, Int) {
+  (@made, if @status is none { 0 } else if @location is :correction { 1 } else { 2 })
+}
 
 pub fn Capture.target(self) -> Text? {
   if @location is :target(target) { target } else { none }
@@ -104,12 +111,14 @@ fn parse_row(row: [Text], names: [Text]) -> Capture {
   )
 }
 
-// The fields mean the same in CSV and in CDX.
-pub fn parse_fields(url: Str, timestamp: Str, status_text: Str, location_text: Str) -> Capture {
+// The fields mean the same in CSV and in CDX. `status_text` is none for a revisit that has no
+// status of its own.
+pub fn parse_fields(url: Str, timestamp: Str, status_text: Str?, location_text: Str) -> Capture {
   written = url.trim()
   source = address.parse(written) else fail Problem.bad_url
   made = parse_timestamp(timestamp.trim()) else fail Problem.bad_timestamp
-  status = parse_status(status_text.trim()) else fail Problem.bad_status
+  digits = status_text else return Capture { address: source, made, status: none }
+  status = parse_status(digits.trim()) else fail Problem.bad_status
 
   if not is_redirect(status) { return Capture { address: source, made, status } }
 

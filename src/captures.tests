@@ -114,7 +114,7 @@ fn check_damage(rows: Str, at: Int, inserted: Str) {
     expect capture.address == address.parse(cells[0])
     expect is_spelling_of(cells[1].trim(), capture.made)
     expect capture.status == cells[2].trim().to_int()
-    has_location = capture.status is 300..=303 | 305..=399 and cells[3].trim() is not "" | "-"
+    has_location = capture.status is some(300..=303 | 305..=399) and cells[3].trim() is not "" | "-"
     expect (capture.location is not :absent) == has_location
     if has_location {
       leads_to = if capture.location is :correction {

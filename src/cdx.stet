@@ -86,7 +86,7 @@ fn parse_row(fields: [Str], header: Header) -> Capture? {
   captures.parse_fields(
     url,
     field_at(fields, header.timestamp),
-    status,
+    if status.is_empty() { none } else { status },
     field_at(fields, header.location),
   )
 }

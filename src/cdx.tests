@@ -1,5 +1,5 @@
 import random
-import ./helpers { answer, redirect }
+import ./helpers { answer, redirect, revisit }
 
 fn parse_file(text: Str) -> Contents {
   var broken_lines = List<Size>()
@@ -64,6 +64,8 @@ test "a bad row is refused, with its line" {
     ("CDX a b s r digest", Problem.wrong_field_count),
     ("- 20010203000000 - 200 -", Problem.bad_url),
     ("dnsx:a.org 20010203000000 - 200 -", Problem.bad_url),
+    ("/x 20010203000000 warc/revisit - -", Problem.bad_url),
+    ("http://a.org/ 2001 warc/revisit - -", Problem.bad_timestamp),
     ("http://a.org/ - - 200 -", Problem.bad_timestamp),
     ("http://a.org/ 20010203000000 - 0 -", Problem.bad_status),
     ("http://a.org/ 20010203000000 warc/revisit 600 -", Problem.bad_status),
@@ -87,4 +89,10 @@ test "so is a row with no status that isn't a revisit" {
   expect parse_rows("bad never {each("text/html", "-", "WARC/Revisit")} - /x")
     == Contents { set_aside: 1 }
   expect parse_file("CDX a b s r\nhttp://a.org/ 20010203000000 - -") == Contents { set_aside: 1 }
+}
+
+test "a revisit's location only counts if it has a status of its own" {
+  start = "http://a.org/x 20010203000000 warc/revisit"
+  expect parse_rows("{start} 301 /y\n{start} - {each("-", "/y", "///y")}").captures
+    == [redirect("/x", "2001-02-03", "/y"), revisit("/x", "2001-02-03")]
 }

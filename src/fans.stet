@@ -491,7 +491,7 @@ fn Folder.key(self, at: Size, way: Likeness) -> FanKey {
   FanKey {
     address: way.key(entry.address),
     fate: @places[at].fate,
-    status: if entry.evidence is :captured(capture) { some(capture.status) } else { none },
+    status: if entry.evidence is :captured(capture) { capture.status } else { none },
     unfollowed: if entry.next is none and entry.evidence is :captured(capture) {
       some(capture.location)
     } else {

@@ -20,10 +20,11 @@ pub data Place { entry: Entry, end: Size, fate: Fate, years_apart: Int? }
 fn fate_at(end: Entry) -> Fate {
   if end.next is not none { return :endless }
   :captured(capture) = end.evidence else return :unknown
+  status = capture.status else return :unknown
 
   // The capture doesn't say where this redirect went, so it may well have reached a page.
-  if is_redirect(capture.status) { return :unknown }
-  if capture.status >= 400 { :dead_end } else { :page }
+  if is_redirect(status) { return :unknown }
+  if status >= 400 { :dead_end } else { :page }
 }
 
 // What the trees rely on: each address reaches its end, and shares its target's end and fate.
@@ -81,11 +82,20 @@ pub fn on_day(all: [Capture], day: time.Date) -> List<Place> {
     }
   }
 
+  // The same goes for a revisit with no original.
+  claim every at, place in result {
+    if place.entry.evidence is :captured(capture) and capture.status is none {
+      place.fate is :unknown and place.end == at and place.years_apart is none
+    }
+  }
+
   // Nothing is called dead unless the capture at its end shows an error.
   claim every place in result {
     place.end < result.size
       and if place.fate is :dead_end {
-        result[place.end].entry.evidence is :captured(capture) and capture.status >= 400
+        result[place.end].entry.evidence is :captured(capture)
+          and capture.status is some(status)
+          and status >= 400
       }
   }
 
@@ -95,8 +105,8 @@ pub fn on_day(all: [Capture], day: time.Date) -> List<Place> {
     place.end < result.size
       and if result[place.end].entry.next is none {
         place.fate == match result[place.end].entry.evidence {
-          :captured(Capture { status: 200..=299 | 304, .. }) => Fate.page
-          :captured(Capture { status: 400..=599, .. }) => Fate.dead_end
+          :captured(Capture { status: some(200..=299 | 304), .. }) => Fate.page
+          :captured(Capture { status: some(400..=599), .. }) => Fate.dead_end
           else => Fate.unknown
         }
       }

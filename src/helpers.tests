@@ -8,6 +8,10 @@ pub fn answer(path: Str, day: Str, status: Status) -> Capture {
   Capture { address: "http://a.org{path}", made: date(day).start_of_day(), status }
 }
 
+pub fn revisit(path: Str, day: Str) -> Capture {
+  Capture { ..answer(path, day, 200), status: none }
+}
+
 pub fn redirect(path: Str, day: Str, to: Str) -> Capture {
   Capture { ..answer(path, day, 301), location: :target("http://a.org{to}") }
 }
@@ -15,7 +19,7 @@ pub fn redirect(path: Str, day: Str, to: Str) -> Capture {
 // Few addresses, so that generated captures often form chains, loops and fans.
 pub type Page = Int where 0 <= it <= 23
 pub type Year = Int where 2001 <= it <= 2006
-pub type Reply = found | gone | moved(Page) | moved_somewhere | corrected | moved_badly
+pub type Reply = found | gone | moved(Page) | moved_somewhere | corrected | moved_badly | revisited
 pub data Sample { page: Page, year: Year, reply: Reply }
 
 fn path_of(page: Page) -> Text { "/{["a", "b"][page % 2]}/{page}" }
@@ -29,6 +33,7 @@ pub fn Sample.capture(self) -> Capture {
     :moved_somewhere => answer(path, day, 301)
     :corrected => Capture { ..answer(path, day, 301), location: :correction }
     :moved_badly => Capture { ..answer(path, day, 301), location: :broken }
+    :revisited => revisit(path, day)
   }
 }
 
@@ -81,7 +86,9 @@ pub fn Site.captures(self) -> List<Capture> {
 pub fn capture_on(all: [Capture], address: Str, day: time.Date) -> Capture? {
   all
     .filter(capture => capture.address == address and capture.made < day.start_of_day() + 24h)
-    .sorted_by(capture => (capture.made, capture.location is not :correction))
+    .sorted_by(
+      capture => (capture.made, capture.status is not none, capture.location is not :correction)
+    )
     .last()
 }
 

@@ -1,6 +1,6 @@
 // The words that the picture shows for a node.
 import time
-import ./captures { is_redirect }
+import ./captures { Capture, is_redirect }
 import ./fans { Node }
 import ./fates { Place }
 import ./likeness
@@ -45,17 +45,20 @@ fn detail(members: [Place]) -> Text {
   match members[0].entry.evidence {
     :never_captured => "never captured"
     :captured_later => "not captured until later"
-    :captured(capture) => {
-      note = match capture.location {
-        :absent if is_redirect(capture.status) => " with no location"
-        :correction => " that only corrects a spelling"
-        :broken => " with a broken location"
-        :absent | :target(_) => ""
-      }
-
-      "{capture.status}{note} · {when_captured(members)}"
-    }
+    :captured(capture) => "{what_was_captured(capture)} · {when_captured(members)}"
   }
+}
+
+fn what_was_captured(capture: Capture) -> Text {
+  status = capture.status else return "revisit with no original"
+  note = match capture.location {
+    :absent if is_redirect(status) => " with no location"
+    :correction => " that only corrects a spelling"
+    :broken => " with a broken location"
+    :absent | :target(_) => ""
+  }
+
+  "{status}{note}"
 }
 
 fn when_captured(members: [Place]) -> Text {

@@ -1,4 +1,3 @@
-import ./captures { Capture }
 import ./fates
 import ./helpers { answer, date, redirect }
 

@@ -19,6 +19,7 @@ pub fn text(places: [Place]) -> Text {
 
 fn capture_cells(place: Place) -> List<Text> {
   :captured(capture) = place.entry.evidence else return ["", "", "", ""]
+  status = if capture.status is some(code) { "{code}" } else { "" }
   gap = if place.years_apart is some(years) { "{years}" } else { "" }
-  ["{time.date(capture.made)}", "{capture.status}", capture.target() else "", gap]
+  ["{time.date(capture.made)}", status, capture.target() else "", gap]
 }

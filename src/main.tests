@@ -550,3 +550,27 @@ test "a bad CDX row or header stops the run, and no count is printed" with scena
     )
   })
 }
+
+test "revisits with no original have a fan of their own, and a hop to it is marked" with scenarios {
+  with_tool(() => {
+    write_lines("a.cdx", [
+      " CDX a b m s r",
+      "http://a.org/x/1 20050101000000 warc/revisit - -",
+      "http://a.org/x/2 20060101000000 warc/revisit - -",
+      "http://a.org/x/3 20150101000000 warc/revisit - -",
+      "http://a.org/x/4 20050101000000 text/html 301 -",
+      "http://a.org/a 20050101000000 text/html 301 /x/5",
+      "http://a.org/b 20010101000000 text/html 301 /x/2",
+    ])
+    drawn = run_command("a.cdx --on 2012-06-30 --fan-size 2").stdout
+    spots = reading.basins(reading.parse(drawn)).flat_map(basin => basin.spots)
+    expect spots.map(spot => "{spot.name}: {spot.detail}").sorted() == [
+      "/a: 301 · 2005-01-01",
+      "/b: 301 · 2001-01-01 · 5 years apart",
+      "/x/3: not captured until later",
+      "/x/4: 301 with no location · 2005-01-01",
+      "/x/5: never captured",
+      "2 × /x/*: revisit with no original · 2005–2006",
+    ]
+  })
+}

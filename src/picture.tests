@@ -109,7 +109,9 @@ fn Judge.check_detail(self, spot: Spot) {
   members = addresses_of(spot)
   for address in members {
     if capture_on(@all, address, @on) is some(capture) {
-      expect spot.detail.starts_with("{capture.status} ")
+      expect spot.detail.starts_with(
+        if capture.status is some(status) { "{status} " } else { "revisit with no original " }
+      )
       expect spot.detail.contains("corrects a spelling") == (capture.location is :correction)
       expect spot.detail.contains("broken location") == (capture.location is :broken)
     } else if @all.any(capture => capture.address == address) {

@@ -24,11 +24,15 @@ spec fn is_fair(evidence: Evidence, address: Text, all: [Capture], day: time.Dat
 }
 
 // Whether `chosen` is the last of the rows that were made at its instant, leaving out corrections
-// unless there's nothing else.
+// unless there's nothing better, and revisits with no original unless there's nothing else.
 spec fn wins_tie(chosen: Capture, history: [Capture]) -> Bool {
   last = history.find_last_where(
-    other => other.made == chosen.made and other.location is not :correction
-  ) else history.find_last_where(other => other.made == chosen.made)
+    other => other.made == chosen.made
+      and other.status is not none
+      and other.location is not :correction
+  )
+    else history.find_last_where(other => other.made == chosen.made and other.status is not none)
+    else history.find_last_where(other => other.made == chosen.made)
   last is some(at) and history[at] == chosen
 }
 
@@ -121,11 +125,7 @@ fn distinct_addresses(all: [Capture]) -> List<Text> {
   addresses.keys().sorted()
 }
 
-// A correction doesn't show what was there, so it gives way to any other capture of its instant.
-fn outranks(capture: Capture, other: Capture) -> Bool {
-  if capture.made != other.made { return capture.made > other.made }
-  capture.location is not :correction and other.location is :correction
-}
+fn outranks(capture: Capture, other: Capture) -> Bool { capture.rank() > other.rank() }
 
 // Chooses among the captures of one address. Of two that rank equally, the later row wins.
 fn evidence_on(history: [Capture], day: time.Date) -> Evidence {

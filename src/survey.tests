@@ -1,4 +1,4 @@
-import ./helpers { answer, date, redirect }
+import ./helpers { answer, date, redirect, revisit }
 
 fn evidence(all: [Capture], day: Str) -> List<Evidence> {
   on_day(all, date(day)).map(entry => entry.evidence)
@@ -24,6 +24,19 @@ test "the chosen day lasts until midnight" {
 test "the later row wins a tie" {
   tied = [answer("/", "2005-06-01", 200), answer("/", "2005-06-01", 404)]
   expect evidence(tied, "2005-06-01") == [:captured(tied[1])]
+}
+
+test "a revisit with no original gives way to every other kind, but only at its instant" {
+  lone = revisit("/", "2005-06-01")
+  other = Capture {
+    ..answer("/", "2005-06-01", 301),
+    location: each(:absent, :correction, :broken),
+  }
+
+  expect evidence(each([lone, other], [other, lone]), "2005-06-01") == [:captured(other)]
+
+  later = Capture { ..lone, made: lone.made + 1us }
+  expect evidence([later, other], "2005-06-01") == [:captured(later)]
 }
 
 test "every address has an entry, and only the chosen capture forwards" {
