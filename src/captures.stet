@@ -13,8 +13,13 @@ pub type Location =
   | broken      // The server sent something that isn't an address.
 
 // What an address answered at one moment. Only a revisit can be without a status.
-pub data Capture { address: Text, made: Moment, status: Status?, location: Location = :absent }
-  where location is :absent or (status is some(code) and is_redirect(code))
+pub data Capture {
+  address: Text,
+  made: Moment,
+  status: Status?,
+  location: Location = :absent,
+  digest: Text = "",  // It's empty if the row has none.
+} where location is :absent or (status is some(code) and is_redirect(code))
 
 // Of two captures of one address, the one of higher rank is used, or else the later row. At one
 // instant, a correction doesn't show what was there, and a revisit with no original shows even

@@ -58,6 +58,7 @@ data Header {
   status: Size,
   location: Size,
   media_type: Size?,
+  digest: Size?,
 }
 
 fn parse_header(letters: [Str]) -> Header {
@@ -72,6 +73,7 @@ fn parse_header(letters: [Str]) -> Header {
     status: letters.find("s") else fail Problem.bad_cdx_header,
     location: letters.find("r") else fail Problem.bad_cdx_header,
     media_type: letters.find("m"),
+    digest: letters.find("k"),
   }
 }
 
@@ -83,12 +85,13 @@ fn parse_row(fields: [Str], header: Header) -> Capture? {
   is_revisit = field_at(fields, header.media_type) == "warc/revisit"
   if has_bookkeeping_scheme(url) or (status.is_empty() and not is_revisit) { return none }
 
-  captures.parse_fields(
+  capture = captures.parse_fields(
     url,
     field_at(fields, header.timestamp),
     if status.is_empty() { none } else { status },
     field_at(fields, header.location),
   )
+  Capture { ..capture, digest: field_at(fields, header.digest) }
 }
 
 // A field that the header doesn't have is empty too.

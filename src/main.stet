@@ -10,6 +10,7 @@ import ./fans
 import ./fates
 import ./listing
 import ./picture
+import ./revisits
 
 type Files = List<cli.FileOrDash> where it.size > 0
 
@@ -63,7 +64,9 @@ fn read_all_captures(files: [cli.FileOrDash]) -> List<captures.Capture> {
     all.append(contents.captures)
   }
 
+  revisits.resolve(edit all)
   report_count("rows set aside", set_aside)
+  report_count("revisits with no original", all.count(capture => capture.status is none))
   all
 }
 

@@ -574,3 +574,108 @@ test "revisits with no original have a fan of their own, and a hop to it is mark
     ]
   })
 }
+
+test "a revisit borrows from its original in any file, and keeps its own date" with scenarios {
+  with_tool(() => {
+    write_lines("2011.cdx", [
+      " CDX a b m s k r",
+      "http://a.org/new 20110301000000 warc/revisit - AAA -",
+      "http://a.org/old 20110401000000 warc/revisit - EEE -",
+      "http://a.org/own 20110401000000 warc/revisit 410 AAA -",
+    ])
+    write_lines("others.cdx", [
+      " CDX a b m s k r",
+      "http://a.org/new 20050301000000 text/html 200 AAA -",
+      "http://a.org/new 20080301000000 text/html 404 BBB -",
+      "http://a.org/old 20040101000000 text/html 302 EEE /own",
+      "http://a.org/old 20060101000000 text/html 301 EEE /new",
+      "http://a.org/old 20120101000000 text/html - EEE -",
+      "http://a.org/old 20130101000000 text/html 307 EEE /own",
+      "http://a.org/own 20050301000000 text/html 200 AAA -",
+    ])
+    expect run_command("2011.cdx others.cdx --on 2012-06-30 --list")
+      == listed(
+        [
+          "http://a.org/new,page,http://a.org/new,2011-03-01,200,,",
+          "http://a.org/old,page,http://a.org/new,2011-04-01,301,http://a.org/new,0",
+          "http://a.org/own,dead end,http://a.org/own,2011-04-01,410,,",
+        ],
+        notes: ["rows set aside: 1"],
+      )
+  })
+}
+
+test "a revisit with no original is unknown, and is counted whatever its date" with scenarios {
+  with_tool(() => {
+    write_lines("a.cdx", [
+      " CDX a b m s k r",
+      "http://a.org/x 20050101000000 text/html 404 BBB -",
+      "http://a.org/x 20100101000000 warc/revisit - AAA -",
+      "http://a.org/x 20140101000000 text/html 200 AAA -",
+      "http://a.org/y 20040101000000 text/html 301 AAA /x",
+      "http://a.org/y 20150101000000 warc/revisit - CCC -",
+      "http://a.org/z 20050101000000 text/html 200 - -",
+      "http://a.org/z 20100101000000 warc/revisit - - -",
+    ])
+    expect run_command("a.cdx --on 2012-06-30 --list")
+      == listed(
+        [
+          "http://a.org/x,unknown,http://a.org/x,2010-01-01,,,",
+          "http://a.org/y,unknown,http://a.org/x,2004-01-01,301,http://a.org/x,6",
+          "http://a.org/z,unknown,http://a.org/z,2010-01-01,,,",
+        ],
+        notes: ["revisits with no original: 3"],
+      )
+  })
+}
+
+test "a correction or a broken location carries over, with no second warning" with scenarios {
+  with_tool(() => {
+    write_lines("a.cdx", [
+      " CDX a b m s k r",
+      "http://a.org:80/c 20050101000000 text/html 301 EEE http://a.org/c",
+      "http://a.org/b 20050101000000 text/html 302 EEE http:/b",
+      "http://a.org:80/p 20050101000000 text/html 301 EEE http://a.org/p",
+      "http://a.org/p 20100101000000 text/html 200 AAA -",
+      "http://a.org:80/t 20100101000000 text/html 301 EEE http://a.org/t",
+    ])
+    write_lines("b.cdx", [
+      " CDX a b m s k r",
+      "http://a.org/c 20100101000000 warc/revisit - EEE -",
+      "http://a.org/b 20100101000000 warc/revisit - EEE -",
+      "http://a.org:80/p 20100101000000 warc/revisit - EEE -",
+      "http://a.org/t 20100101000000 warc/revisit - ZZZ -",
+    ])
+    expected = listed([
+      "http://a.org/b,unknown,http://a.org/b,2010-01-01,302,,",
+      "http://a.org/c,unknown,http://a.org/c,2010-01-01,301,,",
+      "http://a.org/p,page,http://a.org/p,2010-01-01,200,,",
+      "http://a.org/t,unknown,http://a.org/t,2010-01-01,301,,",
+    ])
+    expect run_command("a.cdx b.cdx --on 2012-06-30 --list") == CommandResult {
+      ..expected,
+      stderr: "basins: a.cdx: line 3: {broken_warning}\nbasins: revisits with no original: 1\n",
+    }
+  })
+}
+
+test "the counts cover all files and follow the warnings, and a CSV row is no original"
+    with scenarios {
+  with_tool(() => {
+    write_lines("a.cdx", [
+      "CDX a b m s k r",
+      "http://a.org/ 20100101000000 warc/revisit - AAA -",
+      "urn:x - - - - -",
+    ])
+    input = "digest,k,{header}AAA,AAA,http://a.org/,2001-01-01,301,///b"
+    notes = """
+      basins: -: line 2: {broken_warning}
+      basins: rows set aside: 2
+      basins: revisits with no original: 2
+
+      """
+    command = "a.cdx a.cdx - --on 2005-01-01"
+    expect run_command("{command} -o out", input: input) == CommandResult { stderr: notes }
+    expect run_command("{command} -o no/out", input: input).stderr.starts_with(notes)
+  })
+}
