@@ -679,3 +679,36 @@ test "the counts cover all files and follow the warnings, and a CSV row is no or
     expect run_command("{command} -o no/out", input: input).stderr.starts_with(notes)
   })
 }
+
+table Format | header: Str {
+  csv        | "url,timestamp,status,location\n"
+  cdx        | " CDX a b s r\n"
+}
+
+fn Format.text(self, visits: [Visit]) -> Text {
+  @header + visits.map(visit => if self is :cdx { visit.cdx_line() } else { visit.line() }).join("")
+}
+
+type Visits = List<Visit> where it.size <= 8
+
+test "the same captures give the same list and picture, as CSV or CDX, in one file or many" (
+  files: [(Format, Visits); 4],
+  day: Date,
+  is_tied: Bool,
+) with scenarios {
+  with_tool(() => {
+    var all = List<Visit>()
+    for at, (format, drawn) in files {
+      visits = drawn.map(visit => if is_tied { visit.tied(:file, :first) } else { visit })
+      write_file("part{at}", format.text(visits))
+      all.append(visits)
+    }
+
+    for options in ["--on {day.written} --list", "--on {day.written} --fan-size 2"] {
+      expected = run_command("- {options}", input: Format.csv.text(all))
+      expect expected.exit_code == 0
+      expect run_command("- {options}", input: Format.cdx.text(all)).stdout == expected.stdout
+      expect run_command("part0 part1 part2 part3 {options}").stdout == expected.stdout
+    }
+  })
+}

@@ -124,7 +124,8 @@ pub fn Visit.tied(self, address: Address, date: Date) -> Visit {
   Visit { ..self, address, date, hour: :midnight, answer }
 }
 
-pub fn Visit.line(self) -> Text {
+// Its url, timestamp, status and location.
+fn Visit.fields(self) -> List<Text> {
   location = match @answer {
     :moved(to, spelling) | :found(to, spelling) => to.as_location(@address, spelling)
     :not_modified | :unavailable => "/ignored"
@@ -133,7 +134,13 @@ pub fn Visit.line(self) -> Text {
     :ok | :not_found => ""
   }
 
-  "{@address.spelled(@spelling)},{@timestamp()},{@status()},{location}\n"
+  [@address.spelled(@spelling), @timestamp(), "{@status()}", location]
+}
+
+pub fn Visit.line(self) -> Text { "{@fields().join(",")}\n" }
+
+pub fn Visit.cdx_line(self) -> Text {
+  "{@fields().map(field => if field.is_empty() { "-" } else { field }).join(" ")}\n"
 }
 
 fn latest(visits: [Visit], address: Address, day: Date) -> Visit? {
