@@ -6,12 +6,13 @@ import ./fans { Rules, Tree }
 import ./fates { Fate, Place }
 import ./labels
 import ./packing { Extent }
-import ./shapes { moved }
+import ./shapes { moved, text_width }
 
 const style: Html = embed "style.html"
 const margin = 32
-const top_height = 176
+const top_height = 202
 const section_heading_height = 54
+const share_size = 13  // This matches style.html.
 
 table section_title(fate: Fate) -> Str {
   :page     => "Pages"
@@ -65,7 +66,7 @@ pub fn svg(places: [Place], day: time.Date, rules: Rules) -> Text {
     <g transform='translate({margin} 0)'>
     <text class='headline' y='56'>{headline}</text><text class='note' y='82'>{note}</text>
     {moved(0, 100, shares(sections, places.size, width))}
-    {moved(0, 152, keys)}
+    {moved(0, 178, keys)}
     {body}</g></svg>
 
     """
@@ -107,18 +108,41 @@ fn section_heading(section: Section) -> Html {
   "<g class='{section.fate.name}'><text class='section'>{section_title(section.fate)}<tspan class='note' dx='12'>{addresses(section.count)}, {explanation(section.fate)}</tspan></text></g>\n"
 }
 
-// A bar that the fates share by their counts.
+// A bar that the fates share by their counts. Each label starts below its share, unless it has to
+// move to make room for the others. They always fit, since the legend is wider than all four.
 fn shares(sections: [Section], total: Int, width: Int) -> Html {
-  var out: Html = "", before = 0
-  for section in sections {
+  keys = sections.map(section => share_label(section, total))
+  var out: Html = "", before = 0, free_from = 0
+  for at, section in sections {
     x = before * width / total
     before += section.count
     out.add(
       "<rect class='solid {section.fate.name}' x='{x}' width='{before * width / total - x}' height='16'><title>{section_title(section.fate)}: {addresses(section.count)}</title></rect>"
     )
+
+    (label, room) = keys[at]
+    label_x = min(max(x, free_from), width - keys[at..].sum(key => key.1))
+    out.add(moved(label_x, 36, label))
+    free_from = label_x + room
   }
 
   out
+}
+
+// Returns the label and the room that it needs, which includes a gap before the next.
+fn share_label(section: Section, total: Int) -> (Html, Int) {
+  words = "{section_title(section.fate)} {percentage(section.count, total)}"
+  label: Html = "<circle class='solid {section.fate.name}' cx='5' cy='-5' r='5'/><text class='share' x='16'>{words}</text>"
+  (label, 16 + text_width(words, share_size) + 20)
+}
+
+// Rounding never says that a fate has none of the addresses, or all of them.
+fn percentage(count: Int, total: Int) -> Text {
+  require 0 < count <= total
+
+  rounded = (200 * count + total) / (2 * total)
+  if rounded == 0 { return "<1%" }
+  if rounded == 100 and count < total { ">99%" } else { "{rounded}%" }
 }
 
 // Returns the legend and its width.

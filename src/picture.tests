@@ -1,6 +1,6 @@
 import math { tau }
 import ./captures { Capture }
-import ./helpers { Reply, Sample, Site, Year, capture_on, date, gap_on, redirect }
+import ./helpers { Reply, Sample, Site, Year, answer, capture_on, date, gap_on, redirect }
 import ./reading { Basin, Hop, Point, Spot }
 
 const day = "2005-01-01"
@@ -261,4 +261,42 @@ test "the legend isn't cut off" { check_legend_fits(10) }
 
 test "nor is it with any number of years" (gap_years: fans.GapYears) {
   check_legend_fits(gap_years)
+}
+
+expect [(1, 201), (1, 200), (1, 3), (2, 3), (198, 200), (199, 200), (7, 7)].map(
+  ((count, total)) => percentage(count, total)
+) == ["<1%", "1%", "33%", "67%", "99%", ">99%", "100%"]
+
+fn capture_with(fate: Fate, number: Int) -> Capture {
+  path = "/{fate.name}/{number}"
+  match fate {
+    :page => answer(path, day, 200)
+    :dead_end => answer(path, day, 404)
+    :endless => redirect(path, day, path)
+    :unknown => answer(path, day, 301)
+  }
+}
+
+// In a browser, these labels' letters take a little under 8 pixels each.
+test "each share is labeled, clear of the others and the edges, however thin it is" {
+  counts = [each(0, 1, 210), each(0, 1, 210), each(0, 1, 210), each(0, 1, 210)]
+  all = Fate.all.flat_map(fate => List.filled_by(counts[Int(fate)], i => capture_with(fate, i)))
+  sheet = reading.parse(draw(all))
+  contents = sheet.children[3]
+  shown = contents.children[2].children.filter(child => child.name == "g")
+  present = Fate.all.filter(fate => counts[Int(fate)] > 0)
+  expect shown.size == present.size
+
+  var right = 0
+  for at, fate in present {
+    [swatch, text] = shown[at].children else panic("a label has a swatch and its words")
+    words = text.text.replace("&lt;", "<").replace("&gt;", ">")
+    title = ["Pages", "Dead ends", "Loops", "Unknown"][Int(fate)]
+    expect words == "{title} {percentage(counts[Int(fate)], all.size)}"
+    expect swatch.get("class") == "solid {fate.name}"
+    expect shown[at].position().0 >= right
+    right = shown[at].position().0 + text.numbers("x")[0] + 8 * words.size
+  }
+
+  expect right <= sheet.numbers("width")[0] - 2 * contents.position().0
 }

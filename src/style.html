@@ -16,10 +16,11 @@ text { fill: #222a31 }
 .marked .hop { stroke-dasharray: 7 4 }
 .leaf { fill: currentColor; fill-opacity: .16 }
 .ribs, .ripple { fill: none; stroke: currentColor; stroke-width: 1 }
-.title, .name, .detail { font-family: "DejaVu Sans Mono", Menlo, Consolas, monospace }
+.title, .name, .detail, .share { font-family: "DejaVu Sans Mono", Menlo, Consolas, monospace }
 .title { font-size: 13px; font-weight: bold }
 .name { font-size: 12px }
 .detail { font-size: 10px; fill: #66707a }
+.share { font-size: 13px }
 .gap { fill: #a85f00; font-weight: bold }
 .query { font-size: 15px; font-weight: bold; text-anchor: middle; fill: currentColor }
 .count { font-size: 20px; font-weight: bold; text-anchor: end; fill: currentColor }
