@@ -19,8 +19,22 @@ pub fn has_header(text: Str) -> Bool {
 // Returns the captures in the file's order. It adds the line of each row with a broken location to
 // `broken_lines`, even if a later row makes it fail.
 pub fn parse(text: Str, edit broken_lines: List<Size>) -> Contents {
+  // No row is lost: if the file is accepted, each has made a capture or been counted as set aside.
+  claim if succeeds {
+    result.captures.size + result.set_aside == text.lines().count(line => is_row(line))
+  }
+
+  claim if succeeds { parse_row never failed and parse_header never failed }
+  claim if succeeds {
+    broken_lines.size
+      == (old broken_lines).size + result.captures.count(capture => capture.location is :broken)
+  }
+
   var contents = Contents {}, latest_header: Header? = none
   for at, written in text.lines() {
+    invariant contents.captures.size + contents.set_aside
+      == text.lines()[..at].count(done => is_row(done))
+
     if written.is_blank() { continue }
     (line, fields) = (at + 1, fields_of(written))
     if is_header(fields) {
@@ -40,6 +54,8 @@ pub fn parse(text: Str, edit broken_lines: List<Size>) -> Contents {
 
   contents
 }
+
+spec fn is_row(line: Str) -> Bool { not line.is_blank() and not is_header(fields_of(line)) }
 
 // This isn't `words`, which would also split a url at a tab.
 fn fields_of(line: Str) -> List<Str> { line.split(' ').filter(field => not field.is_empty()) }

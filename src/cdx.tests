@@ -96,3 +96,29 @@ test "a revisit's location only counts if it has a status of its own" {
   expect parse_rows("{start} 301 /y\n{start} - {each("-", "/y", "///y")}").captures
     == [redirect("/x", "2001-02-03", "/y"), revisit("/x", "2001-02-03")]
 }
+
+const sound_rows = """
+  http://a.org/x 20010203040506 text/html 301 ../y?z
+  dns:a.org 20010203040506 text/dns 1 -
+   CDX m r s b a
+  warc/revisit - - 20010203040506 http://a.org/x
+
+  """
+
+// The claim on `parse` shares its way of telling a row from a header, so this counts them another
+// way: every row has a word of several letters.
+fn check_damage(at: Int, inserted: Str) {
+  damaged = "{sound_rows[..at]}{inserted}{sound_rows[at + 1..]}"
+  contents = parse_rows(damaged) catch bad {
+    expect bad.line >= 2 + sound_rows[..at].count("\n")
+    return
+  }
+
+  rows = damaged.lines().count(line => line.words().any(word => word.size > 1 and word != "CDX"))
+  expect contents.captures.size + contents.set_aside == rows
+}
+
+test "a slip at any position stops the run, or leaves every row accounted for" {
+  inserted = each("", " ", "\t", "\n", "\r", "-", "#", "\"", "x", "é", "CDX ", "\nCDX ")
+  for at in 0..sound_rows.size { check_damage(at, inserted) }
+}
