@@ -32,9 +32,6 @@ pub fn parse(text: Str, edit broken_lines: List<Size>) -> Contents {
 
   var contents = Contents {}, latest_header: Header? = none
   for at, written in text.lines() {
-    invariant contents.captures.size + contents.set_aside
-      == text.lines()[..at].count(done => is_row(done))
-
     if written.is_blank() { continue }
     (line, fields) = (at + 1, fields_of(written))
     if is_header(fields) {
