@@ -1,17 +1,17 @@
 # Archived Redirect Basins
 
-`basins` draws where a preserved site's old addresses end up on a chosen day. Each address uses its latest capture on or before that day. The SVG has a tree for each page, dead end, loop and unknown, with loops as rings and similar addresses folded into counted fans. A hop that joins captures made years apart is dashed in amber. Point at a branch in a browser to see its addresses.
+`basins` draws where a preserved site's old addresses end up on a chosen day. Each address uses its latest capture on or before that day. The SVG has a tree for each page, dead end, loop and unknown, with loops as rings and similar addresses folded into counted fans. A hop that joins captures made years apart is dashed in amber. A bar at the top gives each fate's percentage. Point at a branch in a browser to see its addresses.
 
 ## Running it
 
     stet build
     tmp/main examples/harbor-museum.csv --on 2012-06-30 -o basins.svg
-    tmp/main examples/harbor-museum.csv --on 2012-06-30 --list
+    tmp/main examples/harbor-museum.csv examples/harbor-museum.cdx --on 2012-06-30 --list
 
 | Option | Meaning |
 |-|-|
 | `--on DAY` | The day to examine, as YYYY-MM-DD. Days are in UTC. |
-| `-o FILE` | Save to this file, and don't print. A file of captures is never overwritten. |
+| `-o FILE` | Save to this file, and don't print. A CSV or CDX file of captures is never overwritten. |
 | `--gap-years N` | Mark hops whose captures are at least N years apart (2 by default). |
 | `--fan-size N` | Fold similar addresses when there are at least N (5 by default). |
 | `--list` | List every address and its fate as CSV, in place of the picture. |
@@ -20,33 +20,56 @@ It exits with 1 for a mistake in the captures, 2 for a wrong argument or a file 
 
 ## The captures
 
-A UTF-8 CSV file, or `-` for standard input. Rows and columns may be in any order, and other columns are ignored.
+Give one or more UTF-8 files, each CSV or CDX. They're told apart by their content, and one may be `-`, for standard input. Their rows count as one file's, in the order given. With several, a message about a line names its file, as in `basins: b.cdx: line 3: ...`.
+
+### CSV
+Rows and columns may be in any order, and other columns are ignored.
 
     url,timestamp,status,location
     http://example.org/old.htm,2004-02-09,301,/new/
     http://example.org/new/,20110902142500,200,
     http://example.org/new/,2016-05-20T08:00:00Z,404,
 
+### CDX
+The header has a letter for each field. It needs `a` (url), `b` (timestamp), `s` (status) and `r` (location), and may have `m` (media type) and `k` (digest). Other letters are ignored, and a later header sets the fields for the rows below it. Spaces separate the fields, nothing is quoted, and `-` is empty.
+
+     CDX N b a m s k r M S V g
+    dns:harbor-museum.example 20090301115900 dns:harbor-museum.example text/dns 1 QJ5T - - 60 0 2009.warc.gz
+    example,harbor-museum)/start 20090301120000 http://harbor-museum.example/start text/html 301 3I42 / - 310 60 2009.warc.gz
+    example,harbor-museum)/start 20120301120000 http://harbor-museum.example/start warc/revisit - 3I42 - - 280 0 2012.warc.gz
+    example,harbor-museum)/tides 20120301120100 http://harbor-museum.example/tides warc/revisit - X7KD - - 280 280 2012.warc.gz
+
+A row is *set aside* as crawler bookkeeping if its url begins with `dns:`, `filedesc:`, `metadata:`, `urn:`, `warcinfo:` or `whois:`, or if it has no status and isn't a `warc/revisit`.
+
+A *revisit* with no status is a capture at its own time. It takes its status and location from its *original*: the latest capture in any of the files, made at or before it, with a status of its own and the same address and digest. So `/start` above still redirects in 2012, while `/tides` has no original. Standard error gets a count of each kind, unless it's zero, and the run goes on:
+
+    basins: rows set aside: 1
+    basins: revisits with no original: 1
+
+### Fates
 | An address ends at | When |
 |-|-|
 | a page | the last capture on its way has a 2xx status, or 304 |
 | a dead end | that capture has a 4xx or 5xx status |
 | a loop | its redirects never stop |
-| an unknown | it reaches an address with no capture by that day, a redirect whose location is missing or broken, or a correction |
+| an unknown | it reaches an address with no capture by that day, a redirect whose location is missing or broken, a correction, or a revisit with no original |
 
 A *correction* is a redirect to its own address under another spelling, as from `http://a.org:80/y` to `http://a.org/y`. It doesn't show what was there, so it's never taken for a loop.
 
 ### Limits
+- **A digest covers only the body, so a revisit can hide a changed status or location.** If a redirect changed its target and kept its body, a revisit with no status shows the old target.
+- **Digests are compared as written.** `sha1:3I42` isn't `3I42`, and a missing one matches nothing. A CSV row has none, so it's never an original.
 - **Only some spellings are merged.** The case of a scheme, a host's ASCII letters or an escape's digits makes no difference, nor does a default port, a fragment or a `.` or `..` segment. `/café` is `/caf%c3%a9`. But `%7E` isn't `~`, `\` isn't `/`, and `münchen.de`, `MÜNCHEN.de` and `xn--mnchen-3ya.de` are three hosts. So a redirect can end at "never captured" when its page was captured under one of those other spellings.
 - **Stray quotes are found by a guess.** Two of them make one cell of all the rows between them, which looks like a note of several lines. Such a cell is refused if its pieces, between commas or line breaks, include two of these: a whole address, a timestamp and a status. That refuses a real note with an address and a date on lines of their own. It misses a row hidden in an ignored column if two of its url, timestamp and status are bad.
 
 ## What's proved, and what isn't
 
 Proved, for any run that finishes:
-- If a file is accepted, it gives as many captures as it has CSV rows after its header, and none of them failed to be read. As many lines are noted for a warning as there are captures with a broken location.
-- Every address that the captures name is considered exactly once, and uses its latest capture on or before the day. Of two at the same instant, a correction gives way to one that isn't, and otherwise it uses the later row.
+- If a CSV file is accepted, it gives as many captures as it has rows after its header. If a CDX file is, its captures and the rows set aside add up to its rows. No row of either failed to be read, and as many lines are noted for a warning as it has captures with a broken location.
+- A revisit that has an original takes just that one's status and location, so it never borrows from a later capture, another address or another digest. Nothing else about any capture changes.
+- Every address that the captures name is considered exactly once, and uses its latest capture on or before the day. Of two at the same instant, a revisit with no original gives way to any other kind, and a correction to all the rest. Otherwise it uses the later row.
 - Following the redirects always finishes. It gives each address an end that they really lead to, and never stops short.
-- Each address has just the fate that the table above gives it. So one with no capture by that day is unknown, and never dead, and one that uses a correction is unknown, and never a loop.
+- Each address has just the fate that the table above gives it. So one with no capture by that day is unknown, and never dead, and one that uses a correction or a revisit with no original is unknown, and never a loop.
 - Every address is in the trees exactly once, in a tree of its own fate. So their counts add up to the number of distinct addresses.
 - Every branch of a tree is attached once, and every branch, chain and ring follows its addresses' redirects.
 - In the trees, a hop is marked just when both of its ends have a capture and those are at least `--gap-years` apart, even in a fan, a chain or a ring. Years are counted as an age is.
@@ -54,8 +77,8 @@ Proved, for any run that finishes:
 Apart from the first, the proofs start from the captures once they've been read, and stop at the trees before they're drawn. They don't show that building the trees finishes, or that nothing panics.
 
 Only tested:
-- **Reading:** that good rows are accepted and bad ones refused, what their cells mean, which spellings are one address, which redirects are corrections, and which locations are broken. A sample file is damaged at every position.
+- **Reading:** which files are CDX, which of their lines are headers, which rows are set aside, that good rows are accepted and bad ones refused, what their fields mean, which spellings are one address, which redirects are corrections, and which locations are broken. A sample file of each kind is damaged at every position.
 - **The list:** every column is compared with a model, on generated files with times of day, offsets and several spellings.
 - **Folding:** that anything is folded at all, which addresses count as similar, which keep their names, and that those in a fan share their status and their reason for being unknown.
 - **The picture:** its layout, labels and SVG. Generated pictures are read back, and each address, count, line, arrow and mark is compared with the captures.
-- **The command:** its options, exit codes and saving, and that each warning is printed with the right line. The built program is run on up to 200,000 addresses.
+- **The command:** its options, exit codes and saving, that each warning is printed with the right file and line, and the two counts. Generated captures give the same list and picture as CSV or CDX, in one file or many. The built program is run on up to 200,000 addresses, and on a million CDX rows of one address.
