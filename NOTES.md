@@ -15,11 +15,15 @@ None.
 9. A revisit never borrows from a later capture, another address or another digest.
 10. Every CDX row becomes a capture, is counted as set aside, or stops the run.
 11. The same captures in the same order give the same list and picture, as CSV or CDX, in one file or many.
+12. Naming an error page never changes where any address ends, or the fate of one that ends elsewhere.
 
 ## Other rules
 - Every address in the files counts on every day, whether it was captured or only named as a redirect's target, so that two days' totals can be compared.
 - "Years apart" is two whole calendar years or more, in either direction, unless the user says otherwise.
 - Any status from 400 up is a dead end, even a 403 or a 503 that may have passed. The status is shown, so that the reader can judge.
+- `--error-page` says that what a page shows is an error, so it only has an effect if the address's chosen capture shows the page, with a 2xx or 304 status of its own or from its original. By rule 2, a named address stays unknown if it has no capture by that day, or uses a redirect whose location is missing or broken, a correction, or a revisit with no original.
+- An error page's URL is read as a captured url is. The first that isn't a whole address stops the run, before any file is read.
+- An error page is among the files' addresses if the list has it, even as a target that was never captured. The others are reported after the two counts, once for each merged spelling and in the order given, even if the output then can't be written.
 - A captured url needn't be on the web, so `file:///x` and `http://a b.org/` are accepted and counted.
 - Two spellings are one address if they differ only in the case of the scheme or host, the case of an escape's two hex digits in the path or query, a default port, a fragment, `.` and `..` segments, or a missing `/` after the host. `http` and `https`, `www.`, a trailing slash and an escape for a plain character, such as `%7E` for `~`, all make different addresses, except that `%2e` counts as a dot in a `.` or `..` segment. Only ASCII letters lose their case in a host, so the forms of an international host stay apart.
 - Spaces, quotes, angle brackets, backslashes and non-ASCII characters in an address are percent-encoded, and shown that way. An escape in a path or a query is shown in upper case, and a `%` without two hex digits after it stays as it is.
@@ -45,7 +49,7 @@ None.
 - Times are compared to the microsecond, and a leap second counts as the last instant of its day.
 - A hop to an address with no capture by that day is never marked.
 - Addresses are similar if they're on one site and have the same folder and file type, or the same path and a query, whatever their numbers. While more than 8 are left unfolded in one place, those in the same top folder are folded too, and then those on the same site.
-- The addresses in a fan share their fate, status and mark, and any reason for being unknown. An address that 10 or more others drain through is never put in a fan, though it may be in a chain. All that are in a loop, or enter it, drain through each of its members.
+- The addresses in a fan share their fate, status and mark, and any reason for being unknown. A named page with a 2xx or 304 status reads like "200 error page", and is only folded with others that read the same. An address that 10 or more others drain through is never put in a fan, though it may be in a chain. All that are in a loop, or enter it, drain through each of its members.
 - Similar ends, and similar loops, are folded into one tree. A branch that points at a fan forwards to one of its addresses, and its tooltip and `--list` say which.
 - Similar addresses that forward to each other in single file are folded into a chain, unless they're in a loop.
 - A label longer than 56 characters loses its middle, and a tooltip lists at most 20 addresses.
