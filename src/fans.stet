@@ -154,8 +154,14 @@ pub fn trees(places: [Place], rules: Rules) -> List<Tree> {
 }
 
 // A node is marked just when its members' hops join captures that were made years apart.
-pub proof fn marks_match_the_captures(all: [Capture], day: time.Date, rules: Rules) {
-  claim if fates.on_day(all, day) returns places and trees(places, rules) returns drawn {
+pub proof fn marks_match_the_captures(
+  all: [Capture],
+  day: time.Date,
+  error_pages: Set<Text>,
+  rules: Rules,
+) {
+  claim if fates.on_day(all, day, error_pages) returns places
+      and trees(places, rules) returns drawn {
     every tree in drawn {
       every node in tree.nodes {
         every at in node.members { node.is_marked == joins_distant_captures(places, at, rules) }

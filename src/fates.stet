@@ -17,14 +17,14 @@ pub table Fate | label: Str {
 pub data Place { entry: Entry, end: Size, fate: Fate, years_apart: Int? }
 
 // The fate of every address whose route ends at `end`.
-fn fate_at(end: Entry) -> Fate {
+fn fate_at(end: Entry, error_pages: Set<Text>) -> Fate {
   if end.next is not none { return :endless }
   :captured(capture) = end.evidence else return :unknown
   status = capture.status else return :unknown
 
   // The capture doesn't say where this redirect went, so it may well have reached a page.
   if is_redirect(status) { return :unknown }
-  if status >= 400 { :dead_end } else { :page }
+  if status >= 400 or error_pages.has(end.address) { :dead_end } else { :page }
 }
 
 // What the trees rely on: each address reaches its end, and shares its target's end and fate.
@@ -49,8 +49,9 @@ pub spec fn shares_ends(places: [Place]) -> Bool {
   }
 }
 
-// Returns a place for each distinct address, in alphabetical order.
-pub fn on_day(all: [Capture], day: time.Date) -> List<Place> {
+// Returns a place for each distinct address, in alphabetical order. The user has said that what
+// each of `error_pages` shows is an error, whatever its status.
+pub fn on_day(all: [Capture], day: time.Date, error_pages: Set<Text> = Set()) -> List<Place> {
   claim result.map(place => place.entry) == survey.on_day(all, day)
   claim is_drained(result)
 
@@ -89,22 +90,25 @@ pub fn on_day(all: [Capture], day: time.Date) -> List<Place> {
     }
   }
 
-  // Nothing is called dead unless the capture at its end shows an error.
+  // Nothing is called dead unless the capture at its end shows an error, or an error page.
   claim every place in result {
     place.end < result.size
       and if place.fate is :dead_end {
         result[place.end].entry.evidence is :captured(capture)
           and capture.status is some(status)
-          and status >= 400
+          and (status >= 400
+            or (status is 200..=299 | 304 and error_pages.has(result[place.end].entry.address)))
       }
   }
 
-  // An end that doesn't forward is judged by its status alone. The numbers are written out here,
-  // so that a slip in `is_redirect` can't change the claim too.
+  // An end that doesn't forward is judged by its status, and by whether it's an error page. The
+  // numbers are written out here, so that a slip in `is_redirect` can't change the claim too.
   claim every place in result {
     place.end < result.size
       and if result[place.end].entry.next is none {
+        is_named = error_pages.has(result[place.end].entry.address)
         place.fate == match result[place.end].entry.evidence {
+          :captured(Capture { status: some(200..=299 | 304), .. }) if is_named => Fate.dead_end
           :captured(Capture { status: some(200..=299 | 304), .. }) => Fate.page
           :captured(Capture { status: some(400..=599), .. }) => Fate.dead_end
           else => Fate.unknown
@@ -138,7 +142,7 @@ pub fn on_day(all: [Capture], day: time.Date) -> List<Place> {
     Place {
       entry: entries[at],
       end,
-      fate: fate_at(entries[end]),
+      fate: fate_at(entries[end], error_pages),
       years_apart: gaps.years_apart(entries[at], entries),
     }
   })

@@ -4,6 +4,7 @@ import csv
 import io
 import system
 import time
+import ./address
 import ./captures
 import ./cdx { Contents }
 import ./fans
@@ -22,11 +23,12 @@ data Options {
   out: cli.File?,                // save to this file, and don't print
   fan_size: fans.FanSize = 5,    // fold similar addresses when there are at least this many
   gap_years: fans.GapYears = 2,  // mark hops whose captures are at least this many years apart
+  error_pages: List<Text>,       // count this page, and all that end there, as dead ends
   list: Bool,                    // list every address as CSV, in place of the picture
 }
 
 Options is cli.Cli {
-  files as "CAPTURES", day as "--on DAY", out as "-o --out FILE"
+  files as "CAPTURES", day as "--on DAY", out as "-o --out FILE", error_pages as "--error-page URL"
 }
 
 table Trouble   | exit_code: u8 {
@@ -123,9 +125,25 @@ fn refuse_to_overwrite_captures(out: Path) {
   }
 }
 
+// The set keeps the order in which they were first given.
+fn parse_error_pages(urls: [Text]) -> Set<Text> {
+  var pages = Set<Text>()
+  for url in urls {
+    page = address.parse(url) else fail Failure {
+      trouble: :bad_arguments,
+      message: "--error-page must be a whole address, such as http://example.org/sorry: {url}",
+    }
+
+    pages.add(page)
+  }
+
+  pages
+}
+
 fn run(options: Options) {
+  error_pages = parse_error_pages(options.error_pages)
   if options.out is some(out) { refuse_to_overwrite_captures(out.path()) }
-  places = fates.on_day(read_all_captures(options.files), options.day)
+  places = fates.on_day(read_all_captures(options.files), options.day, error_pages)
   rules = fans.Rules { fan_size: options.fan_size, gap_years: options.gap_years }
   output = if options.list { listing.text(places) } else { picture.svg(places, options.day, rules) }
   io.save_or_print(options.out?.path(), add => add(output)) catch e {

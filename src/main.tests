@@ -2,7 +2,7 @@
 import server/scenarios {
   CommandResult, check_all_or_nothing, read_file, read_file_bytes, run_command, write_file,
 }
-import ./model { Address, Date, Visit, check_list }
+import ./model { Address, Date, Spelling, Visit, check_list }
 import ./reading
 
 const header = "url,timestamp,status,location\n"
@@ -709,6 +709,129 @@ test "the same captures give the same list and picture, as CSV or CDX, in one fi
       expect expected.exit_code == 0
       expect run_command("- {options}", input: Format.cdx.text(all)).stdout == expected.stdout
       expect run_command("part0 part1 part2 part3 {options}").stdout == expected.stdout
+    }
+  })
+}
+
+fn naming(urls: [Str]) -> Text { urls.map(url => " --error-page {url}").join("") }
+
+fn list_with_error_pages(day: Str, urls: [Str], rows: [Str]) -> CommandResult {
+  run_command("- --on {day} --list{naming(urls)}", input: "{header}{rows.join("\n")}\n")
+}
+
+test "an error page is a dead end, and so is every address that ends there" with scenarios {
+  with_tool(() => {
+    expect list_with_error_pages(
+      "2012-01-01",
+      ["http://a.org/sorry"],
+      [
+        "http://a.org/older,2005-03-01,301,/old",
+        "http://a.org/old,2010-01-01,302,/sorry",
+        "http://a.org/sorry,2010-02-01,200,",
+        "http://a.org/moved,2010-01-01,301,/new",
+        "http://a.org/new,2010-01-01,200,",
+      ],
+    )
+      == listed([
+        "http://a.org/moved,page,http://a.org/new,2010-01-01,301,http://a.org/new,0",
+        "http://a.org/new,page,http://a.org/new,2010-01-01,200,,",
+        "http://a.org/old,dead end,http://a.org/sorry,2010-01-01,302,http://a.org/sorry,0",
+        "http://a.org/older,dead end,http://a.org/sorry,2005-03-01,301,http://a.org/old,4",
+        "http://a.org/sorry,dead end,http://a.org/sorry,2010-02-01,200,,",
+      ])
+  })
+}
+
+test "an error page's spellings are merged, and it's no pattern" with scenarios {
+  urls = [
+    "HTTP://A.org:80/sorry#top", "http://a.org/oops", "http://a.org/gone", "http://a.org/oops",
+  ]
+  with_tool(() => {
+    expect list_with_error_pages("2012-01-01", urls, [
+      "http://a.org/sorry,2010-01-01,200,",
+      "http://a.org/sorry?from=1,2010-01-01,200,",
+      "https://a.org/sorry,2010-01-01,200,",
+      "http://a.org/oops,2010-01-01,304,",
+      "http://a.org/gone,2010-01-01,410,",
+    ])
+      == listed([
+        "http://a.org/gone,dead end,http://a.org/gone,2010-01-01,410,,",
+        "http://a.org/oops,dead end,http://a.org/oops,2010-01-01,304,,",
+        "http://a.org/sorry,dead end,http://a.org/sorry,2010-01-01,200,,",
+        "http://a.org/sorry?from=1,page,http://a.org/sorry?from=1,2010-01-01,200,,",
+        "https://a.org/sorry,page,https://a.org/sorry,2010-01-01,200,,",
+      ])
+  })
+}
+
+test "an error page is followed from the day that it forwards" with scenarios {
+  rows = [
+    "http://a.org/old,2010-01-01,302,/sorry",
+    "http://a.org/sorry,2010-02-01,200,",
+    "http://a.org/sorry,2011-02-01,301,/",
+    "http://a.org/,2010-03-01,200,",
+  ]
+  with_tool(() => {
+    expect list_with_error_pages("2011-01-31", ["http://a.org/sorry"], rows) == listed([
+      "http://a.org/,page,http://a.org/,2010-03-01,200,,",
+      "http://a.org/old,dead end,http://a.org/sorry,2010-01-01,302,http://a.org/sorry,0",
+      "http://a.org/sorry,dead end,http://a.org/sorry,2010-02-01,200,,",
+    ])
+    expect list_with_error_pages("2011-02-01", ["http://a.org/sorry"], rows) == listed([
+      "http://a.org/,page,http://a.org/,2010-03-01,200,,",
+      "http://a.org/old,page,http://a.org/,2010-01-01,302,http://a.org/sorry,1",
+      "http://a.org/sorry,page,http://a.org/,2011-02-01,301,http://a.org/,0",
+    ])
+  })
+}
+
+test "an error page is followed around a loop" with scenarios {
+  rows = ["http://a.org/old,2010-01-01,302,/sorry", "http://a.org/sorry,2010-01-01,302,/sorry"]
+  with_tool(() => {
+    expect list_with_error_pages("2012-01-01", ["http://a.org/sorry"], rows) == listed([
+      "http://a.org/old,loop,http://a.org/sorry,2010-01-01,302,http://a.org/sorry,0",
+      "http://a.org/sorry,loop,http://a.org/sorry,2010-01-01,302,http://a.org/sorry,0",
+    ])
+  })
+}
+
+test "a revisit shows an error page if its original does" with scenarios {
+  with_tool(() => {
+    write_file("a.csv", "{header}http://a.org/old,2011-06-01,302,/sorry\n")
+    write_lines("b.cdx", [
+      " CDX a b m s k r",
+      "http://a.org/sorry 20050101000000 text/html 200 AB12 -",
+      "http://a.org/sorry 20110101000000 warc/revisit - AB12 -",
+    ])
+    expect run_command("a.csv b.cdx --on 2012-01-01 --list --error-page http://a.org/sorry")
+      == listed([
+        "http://a.org/old,dead end,http://a.org/sorry,2011-06-01,302,http://a.org/sorry,0",
+        "http://a.org/sorry,dead end,http://a.org/sorry,2011-01-01,200,,",
+      ])
+  })
+}
+
+test "an error page that isn't a whole address is refused before any row is read" with scenarios {
+  url = each("/sorry", "//a.org/sorry", "a.org/sorry", "a.org:80/sorry", "http:/sorry", "http://")
+  row = each("http://a.org/sorry,2010-01-01,200,", "a bad row")
+  with_tool(() => {
+    expect list_with_error_pages("2012-01-01", [url], [row])
+      == refusal(2, "--error-page must be a whole address, such as http://example.org/sorry: {url}")
+  })
+}
+
+test "every column matches the model when error pages are named, in any spelling" (
+  visits: [Visit; 12],
+  spellings: [Spelling; 3],
+) with scenarios {
+  pages = visits[..spellings.size].map(visit => visit.address)
+  urls = List.filled_by(pages.size, at => pages[at].spelled(spellings[at]).trim())
+  input = header + visits.map(visit => visit.line()).join("")
+  with_tool(() => {
+    for day in Date.all {
+      result = run_command("- --on {day.written} --list{naming(urls)}", input: input)
+      expect result.exit_code == 0 and result.stderr == warnings(model.broken_lines(visits))
+      check_list(result.stdout, visits, day, pages)
     }
   })
 }

@@ -15,7 +15,7 @@ pub table Address | canonical: Str           | shouted: Str         | roundabout
 
 pub type Spelling = canonical | shouted | roundabout
 
-fn Address.spelled(self, spelling: Spelling) -> Str {
+pub fn Address.spelled(self, spelling: Spelling) -> Str {
   match spelling {
     :canonical => @canonical
     :shouted => @shouted
@@ -151,13 +151,19 @@ fn latest(visits: [Visit], address: Address, day: Date) -> Visit? {
 }
 
 // Returns the fate, and the addresses that may be named as the end.
-fn model_end(visits: [Visit], start: Address, day: Date) -> (Text, List<Address>) {
+fn model_end(
+  visits: [Visit],
+  start: Address,
+  day: Date,
+  error_pages: [Address],
+) -> (Text, List<Address>) {
   var here = start, passed = List<Address>()
   loop {
     if passed.find(here) is some(first) { return ("loop", passed[first..]) }
     passed.push(here)
     visit = latest(visits, here, day) else return ("unknown", [here])
     match visit.answer {
+      :ok | :not_modified if error_pages.has(here) => return ("dead end", [here])
       :ok | :not_modified => return ("page", [here])
       :not_found | :unavailable => return ("dead end", [here])
       :moved_somewhere | :moved_badly(_) => return ("unknown", [here])
@@ -186,14 +192,14 @@ pub fn broken_lines(visits: [Visit]) -> List<Int> {
     .filter(line => visits[line - 2].answer is :moved_badly(_))
 }
 
-pub fn check_list(printed: Str, visits: [Visit], day: Date) {
+pub fn check_list(printed: Str, visits: [Visit], day: Date, error_pages: [Address] = []) {
   rows = csv.rows(printed, ',')[1..]
   named = Address.all.filter(
     address => visits.any(visit => visit.address == address or visit.target() == address)
   )
   expect rows.map(cells => cells[0]) == named.map(address => "{address.canonical}")
   for at, address in named {
-    (fate, ends) = model_end(visits, address, day)
+    (fate, ends) = model_end(visits, address, day, error_pages)
     expect rows[at][1] == fate
     expect ends.any(end => end.canonical == rows[at][2])
     expect rows[at][3..] == model_capture(visits, address, day)
