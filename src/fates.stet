@@ -147,3 +147,9 @@ pub fn on_day(all: [Capture], day: time.Date, error_pages: Set<Text> = Set()) ->
     }
   })
 }
+
+// `places` has to be in alphabetical order, as `on_day` returns them.
+pub fn has_address(places: [Place], address: Text) -> Bool {
+  at = places.partition_point(place => place.entry.address < address)
+  at < places.size and places[at].entry.address == address
+}

@@ -140,10 +140,19 @@ fn parse_error_pages(urls: [Text]) -> Set<Text> {
   pages
 }
 
+fn warn_of_missing_error_pages(error_pages: Set<Text>, places: [fates.Place]) {
+  for page in error_pages {
+    if not fates.has_address(places, page) {
+      io.print_error("basins: error page not in the files: {page}")
+    }
+  }
+}
+
 fn run(options: Options) {
   error_pages = parse_error_pages(options.error_pages)
   if options.out is some(out) { refuse_to_overwrite_captures(out.path()) }
   places = fates.on_day(read_all_captures(options.files), options.day, error_pages)
+  warn_of_missing_error_pages(error_pages, places)
   rules = fans.Rules { fan_size: options.fan_size, gap_years: options.gap_years }
   output = if options.list { listing.text(places) } else { picture.svg(places, options.day, rules) }
   io.save_or_print(options.out?.path(), add => add(output)) catch e {

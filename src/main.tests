@@ -835,3 +835,47 @@ test "every column matches the model when error pages are named, in any spelling
     }
   })
 }
+
+test "an error page that isn't in the files is reported, and changes nothing" with scenarios {
+  rows = ["http://a.org/sorry,2010-01-01,200,"]
+  with_tool(() => {
+    expect list_with_error_pages("2012-01-01", ["http://A.org/sory"], rows)
+      == listed(["http://a.org/sorry,page,http://a.org/sorry,2010-01-01,200,,"], notes: [
+        "error page not in the files: http://a.org/sory",
+      ])
+  })
+}
+
+test "an address is in the files on every day, even if it's only a target" with scenarios {
+  command = "in --on {each("2000-01-01", "2002-01-01")}{each("", " --list")}"
+  with_tool(() => {
+    expect run_command(command + naming(["http://a.org/new", "http://a.org/nowhere"]))
+      == CommandResult { stdout: run_command(command).stdout }
+  })
+}
+
+test "each missing error page is reported once, in the order given, after the counts"
+    with scenarios {
+  urls = ["http://a.org/zé", "http://a.org/m", "http://a.org/aside", "HTTP://a.org:80/z%c3%a9"]
+  notes = """
+    basins: line 2: {broken_warning}
+    basins: rows set aside: 1
+    basins: revisits with no original: 1
+    basins: error page not in the files: http://a.org/z%C3%A9
+    basins: error page not in the files: http://a.org/aside
+
+    """
+  with_tool(() => {
+    write_lines("a.cdx", [
+      "CDX a b m s r",
+      "http://a.org/m 20100101000000 text/html 301 ///b",
+      "http://a.org/m 20110101000000 warc/revisit - -",
+      "http://a.org/aside 20100101000000 text/html - -",
+    ])
+    command = "a.cdx --on 2012-01-01{naming(urls)}"
+    expect run_command("{command} -o out") == CommandResult { stderr: notes }
+    expect run_command("{command} -o no/out").stderr.starts_with(notes)
+    expect list_with_error_pages("2012-01-01", urls, ["http://a.org/,2010-01-01,OK,"])
+      == refusal(1, "line 2: the status must be a number from 200 to 599")
+  })
+}
