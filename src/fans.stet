@@ -482,7 +482,8 @@ fn Folder.group_alike(self, units: [Unit], way: Likeness) -> List<List<Unit>> {
 }
 
 // A fan is drawn with one fate, one status, one reason for being unknown and one mark, so its
-// members have to share them.
+// members have to share them. That keeps error pages apart too, since no other end is dead with a
+// status below 400.
 data FanKey {
   address: Text,
   fate: Fate,

@@ -2,7 +2,7 @@
 import time
 import ./captures { Capture, is_redirect }
 import ./fans { Node }
-import ./fates { Place }
+import ./fates { Fate, Place }
 import ./likeness
 
 const max_name_size = 56
@@ -39,20 +39,21 @@ fn shortened(name: Str) -> Text {
   "{name.first_bytes(max_name_size / 2)}…{name.last_bytes(max_name_size / 2 - 1)}"
 }
 
-// The members of a fan share their status and any reason for being unknown, so the first can speak
-// for all.
+// The members of a fan share their fate, their status and any reason for being unknown, so the
+// first can speak for all.
 fn detail(members: [Place]) -> Text {
   match members[0].entry.evidence {
     :never_captured => "never captured"
     :captured_later => "not captured until later"
-    :captured(capture) => "{what_was_captured(capture)} · {when_captured(members)}"
+    :captured(capture) => "{what_was_captured(capture, members[0].fate)} · {when_captured(members)}"
   }
 }
 
-fn what_was_captured(capture: Capture) -> Text {
+fn what_was_captured(capture: Capture, fate: Fate) -> Text {
   status = capture.status else return "revisit with no original"
   note = match capture.location {
     :absent if is_redirect(status) => " with no location"
+    :absent if fate is :dead_end and status < 400 => " error page"
     :correction => " that only corrects a spelling"
     :broken => " with a broken location"
     :absent | :target(_) => ""

@@ -879,3 +879,35 @@ test "each missing error page is reported once, in the order given, after the co
       == refusal(1, "line 2: the status must be a number from 200 to 599")
   })
 }
+
+test "error pages say so, fold only with each other, and count as dead ends in the picture"
+    with scenarios {
+  input = """
+    url,timestamp,status,location
+    http://a.org/old,2010-01-01,301,/x/1
+    http://a.org/x/1,2010-01-01,200,
+    http://a.org/x/2,2011-01-01,200,
+    http://a.org/x/3,2010-01-01,304,
+    http://a.org/x/4,2010-01-01,400,
+    http://a.org/x/5,2010-01-01,400,
+    http://a.org/x/6,2010-01-01,200,
+    http://a.org/x/7,2010-01-01,200,
+    """
+  options =
+    ["old", "x/1", "x/2", "x/3", "x/4"].map(path => naming(["http://a.org/{path}"])).join("")
+  with_tool(() => {
+    drawn = run_command("- --on 2012-01-01 --fan-size 2{options}", input: input).stdout
+    sheet = reading.parse(drawn)
+    spots = reading.basins(sheet).flat_map(basin => basin.spots)
+    expect spots.map(spot => "{spot.name}: {spot.detail}") == [
+      "2 × /x/*: 200 · 2010-01-01",
+      "/old: 301 · 2010-01-01",
+      "2 × /x/*: 200 error page · 2010–2011",
+      "2 × /x/*: 400 · 2010-01-01",
+      "/x/3: 304 error page · 2010-01-01",
+    ]
+    expect sheet.find("section").map(heading => "{heading.text.cut(',').0}")
+      == ["Pages2 addresses", "Dead ends6 addresses"]
+    expect sheet.find("share").map(share => share.text) == ["Pages 25%", "Dead ends 75%"]
+  })
+}

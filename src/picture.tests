@@ -39,16 +39,21 @@ test "a file with no captures makes an empty sheet" {
 }
 
 // Compares what's read back from a picture with the captures that it was drawn from.
-data Judge { all: List<Capture>, on: time.Date, rules: Rules }
+data Judge { all: List<Capture>, on: time.Date, rules: Rules, error_pages: Set<Text> = Set() }
 
 fn addresses_of(spot: Spot) -> List<Text> { spot.tooltip.map(line => "{line.cut(' ').0}") }
 
 fn Judge.target(self, address: Str) -> Text? { (try capture_on(@all, address, @on)).target() }
 
+fn Judge.shows_error_page(self, capture: Capture) -> Bool {
+  capture.status == 200 and @error_pages.has(capture.address)
+}
+
 fn Judge.fate(self, address: Str) -> Fate {
   var here = "{address}"
   for _ in 0..=@all.size {
     capture = capture_on(@all, here, @on) else return :unknown
+    if @shows_error_page(capture) { return :dead_end }
     if capture.status == 200 { return :page }
     if capture.status == 404 { return :dead_end }
     here = capture.target() else return :unknown
@@ -58,7 +63,7 @@ fn Judge.fate(self, address: Str) -> Fate {
 }
 
 fn Judge.check_picture(self) {
-  sheet = reading.parse(svg(fates.on_day(@all, @on), @on, @rules))
+  sheet = reading.parse(svg(fates.on_day(@all, @on, @error_pages), @on, @rules))
   basins = reading.basins(sheet)
   named = Set.of(
     @all.map(capture => capture.address) + @all.filter_map(capture => capture.target())
@@ -114,6 +119,7 @@ fn Judge.check_detail(self, spot: Spot) {
       )
       expect spot.detail.contains("corrects a spelling") == (capture.location is :correction)
       expect spot.detail.contains("broken location") == (capture.location is :broken)
+      expect spot.detail.contains("error page") == @shows_error_page(capture)
     } else if @all.any(capture => capture.address == address) {
       expect spot.detail == "not captured until later"
     } else {
@@ -220,6 +226,24 @@ test "so do scattered redirects" (
       rules: Rules { fan_size, gap_years: 2 },
     }.check_picture()
   }
+}
+
+test "so does a site with error pages, whichever of its addresses are named" (
+  site: Site,
+  is_named: [Bool; 24],
+) {
+  all = site.captures()
+  var error_pages = Set<Text>()
+  for at, capture in all.first_items(is_named.size) {
+    if is_named[at] { error_pages.add(capture.address) }
+  }
+
+  Judge {
+    all,
+    on: date(day),
+    rules: Rules { fan_size: 2, gap_years: 2 },
+    error_pages,
+  }.check_picture()
 }
 
 test "so does every small ring, alone or folded, whichever of its members are old" {
