@@ -9,12 +9,13 @@ from collections import Counter
 SVG = "{http://www.w3.org/2000/svg}"
 
 
-def check(name, rows, expected_counts, expected_cards, broken_lines=()):
+def check(name, rows, expected_counts, expected_cards, broken_lines=(), error_pages=()):
     with open("in.csv", "w", encoding="utf-8") as out:
         out.write("url,timestamp,status,location\n")
         for path, status, location in rows:
             out.write(f"http://a.org{path},2010-01-01,{status},{location}\n")
     command = [os.environ["PROGRAM"], "in.csv", "--on", "2012-01-01", "-o", "out.svg"]
+    command += [f"--error-page=http://a.org{path}" for path in error_pages]
     run = subprocess.run(command, stderr=subprocess.PIPE, text=True, timeout=60)
     assert run.returncode == 0, (name, run.stderr[-500:])
     warned = [warning.split(": ")[1] for warning in run.stderr.splitlines()]
@@ -37,6 +38,13 @@ check(
     + [(f"/new/{i}", 404 if i % 4 == 0 else 200, "") for i in range(n)],
     {"page": n * 3 // 2, "dead_end": n // 2},
     2,
+)
+check(
+    "many error pages",
+    [(f"/?p={i}", 301, f"/new/{i}") for i in range(n)] + [(f"/new/{i}", 200, "") for i in range(n)],
+    {"page": 2 * n - 2_000, "dead_end": 2_000},
+    2,
+    error_pages=[f"/new/{i}" for i in range(0, n, 100)],
 )
 check(
     "a fan for each reason to be unknown",
