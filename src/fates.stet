@@ -54,6 +54,7 @@ pub spec fn shares_ends(places: [Place]) -> Bool {
 pub fn on_day(all: [Capture], day: time.Date, error_pages: Set<Text> = Set()) -> List<Place> {
   claim result.map(place => place.entry) == survey.on_day(all, day)
   claim is_drained(result)
+  claim is_alphabetical(result)
 
   // The redirects really lead to each end, and the fate is a loop just when that end forwards too.
   claim every at, place in result {
@@ -148,8 +149,38 @@ pub fn on_day(all: [Capture], day: time.Date, error_pages: Set<Text> = Set()) ->
   })
 }
 
-// `places` has to be in alphabetical order, as `on_day` returns them.
+// Naming more error pages, or fewer, can only change the fates of the addresses that end at those
+// pages, and only between a page and a dead end.
+pub proof fn naming_changes_nothing_else(
+  all: [Capture],
+  day: time.Date,
+  named_before: Set<Text>,
+  named_after: Set<Text>,
+) {
+  claim if on_day(all, day, named_before) returns before
+      and on_day(all, day, named_after) returns after {
+    after.size == before.size and every at, place in before {
+      end = before[place.end].entry.address
+      after[at] == Place { ..place, fate: after[at].fate }
+        and if after[at].fate != place.fate {
+          named_before.has(end) != named_after.has(end)
+            and place.fate is :page | :dead_end
+            and after[at].fate is :page | :dead_end
+        }
+    }
+  }
+}
+
+pub spec fn is_alphabetical(places: [Place]) -> Bool {
+  every i in 0..places.size {
+    every j in 0..i { places[j].entry.address < places[i].entry.address }
+  }
+}
+
 pub fn has_address(places: [Place], address: Text) -> Bool {
+  proved require is_alphabetical(places)
+  claim result == places.any(place => place.entry.address == address)
+
   at = places.partition_point(place => place.entry.address < address)
   at < places.size and places[at].entry.address == address
 }

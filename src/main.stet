@@ -141,6 +141,8 @@ fn parse_error_pages(urls: [Text]) -> Set<Text> {
 }
 
 fn warn_of_missing_error_pages(error_pages: Set<Text>, places: [fates.Place]) {
+  proved require fates.is_alphabetical(places)
+
   for page in error_pages {
     if not fates.has_address(places, page) {
       io.print_error("basins: error page not in the files: {page}")
