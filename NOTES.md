@@ -22,7 +22,7 @@ None.
 - "Years apart" is two whole calendar years or more, in either direction, unless the user says otherwise.
 - Any status from 400 up is a dead end, even a 403 or a 503 that may have passed. The status is shown, so that the reader can judge.
 - `--error-page` says that what a page shows is an error, so it only has an effect if the address's chosen capture shows the page, with a 2xx or 304 status of its own or from its original. By rule 2, a named address stays unknown if it has no capture by that day, or uses a redirect whose location is missing or broken, a correction, or a revisit with no original.
-- An error page's URL is read as a captured url is. The first that isn't a whole address stops the run, before any file is read.
+- An error page's URL is read as a captured url is, so it has to be UTF-8. The first that isn't a whole address stops the run, before any file is read.
 - An error page is among the files' addresses if the list has it, even as a target that was never captured. The others are reported after the two counts, once for each merged spelling and in the order given, even if the output then can't be written.
 - A captured url needn't be on the web, so `file:///x` and `http://a b.org/` are accepted and counted.
 - Two spellings are one address if they differ only in the case of the scheme or host, the case of an escape's two hex digits in the path or query, a default port, a fragment, `.` and `..` segments, or a missing `/` after the host. `http` and `https`, `www.`, a trailing slash and an escape for a plain character, such as `%7E` for `~`, all make different addresses, except that `%2e` counts as a dot in a `.` or `..` segment. Only ASCII letters lose their case in a host, so the forms of an international host stay apart.

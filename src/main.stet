@@ -125,11 +125,17 @@ fn refuse_to_overwrite_captures(out: Path) {
   }
 }
 
+// An argument's bad bytes arrive as escape characters, which would pass for part of an address.
+fn parse_url_argument(argument: Str) -> Text? {
+  bytes = system.raw_name_bytes(argument)
+  address.parse(try bytes.utf8())
+}
+
 // The set keeps the order in which they were first given.
 fn parse_error_pages(urls: [Text]) -> Set<Text> {
   var pages = Set<Text>()
   for url in urls {
-    page = address.parse(url) else fail Failure {
+    page = parse_url_argument(url) else fail Failure {
       trouble: :bad_arguments,
       message: "--error-page must be a whole address, such as http://example.org/sorry: {url}",
     }

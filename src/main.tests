@@ -820,6 +820,16 @@ test "an error page that isn't a whole address is refused before any row is read
   })
 }
 
+test "so is one that isn't UTF-8" with scenarios {
+  url = system.decode_file_name(concat(["http://a.org/caf", [u8(0xe9)]]))
+  with_tool(() => {
+    expect run_command("in --on 2012-01-01 --error-page {url}") == refusal(
+      2,
+      `--error-page must be a whole address, such as http://example.org/sorry: http://a.org/caf\x{e9}`,
+    )
+  })
+}
+
 test "every column matches the model when error pages are named, in any spelling" (
   visits: [Visit; 12],
   spellings: [Spelling; 3],
