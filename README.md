@@ -14,6 +14,7 @@
 | `-o FILE` | Save to this file, and don't print. A CSV or CDX file of captures is never overwritten. |
 | `--gap-years N` | Mark hops whose captures are at least N years apart (2 by default). |
 | `--fan-size N` | Fold similar addresses when there are at least N (5 by default). |
+| `--error-page URL` | Count this page, and every address that ends there, as a dead end. It may be given several times. |
 | `--list` | List every address and its fate as CSV, in place of the picture. |
 
 It exits with 1 for a mistake in the captures, 2 for a wrong argument or a file that can't be read, and 3 if the output can't be written. A redirect with a broken location, such as `http:/b`, isn't a mistake: it gets a warning on standard error, and the run goes on.
@@ -49,12 +50,25 @@ A *revisit* with no status is a capture at its own time. It takes its status and
 ### Fates
 | An address ends at | When |
 |-|-|
-| a page | the last capture on its way has a 2xx status, or 304 |
-| a dead end | that capture has a 4xx or 5xx status |
+| a page | the last capture on its way has a 2xx status, or 304, and isn't of an error page |
+| a dead end | that capture has a 4xx or 5xx status, or is of an error page and has a 2xx status, or 304 |
 | a loop | its redirects never stop |
 | an unknown | it reaches an address with no capture by that day, a redirect whose location is missing or broken, a correction, or a revisit with no original |
 
 A *correction* is a redirect to its own address under another spelling, as from `http://a.org:80/y` to `http://a.org/y`. It doesn't show what was there, so it's never taken for a loop.
+
+### Error pages
+Many sites forward retired addresses to a "Sorry, not found" page that answers with 200. Name each such *error page*, and all that end there count as dead ends, in the list and the picture:
+
+    tmp/main site.csv --on 2012-06-30 --error-page http://example.org/sorry --error-page http://example.org/oops
+
+In the list, only `fate` changes. The picture says "200 error page", and folds such a page only with others that say so. One with a 4xx or 5xx status is drawn as usual.
+
+A named address that forwards on the chosen day is still followed. One that's unknown stays unknown, since it takes a capture of the page to show an error.
+
+The URL has to be a whole address, and its spellings are merged as usual. It's no pattern, so `http://example.org/sorry` doesn't name `http://example.org/sorry?from=1`. Each one that isn't among the files' addresses is reported after the two counts, and the run goes on:
+
+    basins: error page not in the files: http://example.org/oops
 
 ### Limits
 - **A digest covers only the body, so a revisit can hide a changed status or location.** If a redirect changed its target and kept its body, a revisit with no status shows the old target.
@@ -69,7 +83,8 @@ Proved, for any run that finishes:
 - A revisit that has an original takes just that one's status and location, so it never borrows from a later capture, another address or another digest. Nothing else about any capture changes.
 - Every address that the captures name is considered exactly once, and uses its latest capture on or before the day. Of two at the same instant, a revisit with no original gives way to any other kind, and a correction to all the rest. Otherwise it uses the later row.
 - Following the redirects always finishes. It gives each address an end that they really lead to, and never stops short.
-- Each address has just the fate that the table above gives it. So one with no capture by that day is unknown, and never dead, and one that uses a correction or a revisit with no original is unknown, and never a loop.
+- Each address has just the fate that the table above gives it. So one with no capture by that day is unknown, and never dead, even if it's named as an error page, and one that uses a correction or a revisit with no original is unknown, and never a loop.
+- Naming an error page never changes where any address ends, the capture that it uses, or the fate of one that ends elsewhere.
 - Every address is in the trees exactly once, in a tree of its own fate. So their counts add up to the number of distinct addresses.
 - Every branch of a tree is attached once, and every branch, chain and ring follows its addresses' redirects.
 - In the trees, a hop is marked just when both of its ends have a capture and those are at least `--gap-years` apart, even in a fan, a chain or a ring. Years are counted as an age is.
@@ -78,7 +93,7 @@ Apart from the first, the proofs start from the captures once they've been read,
 
 Only tested:
 - **Reading:** which files are CDX, which of their lines are headers, which rows are set aside, that good rows are accepted and bad ones refused, what their fields mean, which spellings are one address, which redirects are corrections, and which locations are broken. A sample file of each kind is damaged at every position.
-- **The list:** every column is compared with a model, on generated files with times of day, offsets and several spellings.
-- **Folding:** that anything is folded at all, which addresses count as similar, which keep their names, and that those in a fan share their status and their reason for being unknown.
+- **The list:** every column is compared with a model, on generated files with times of day, offsets, several spellings and error pages.
+- **Folding:** that anything is folded at all, which addresses count as similar, which keep their names, and that those in a fan share their status and their reason for being unknown, and all say "error page" or none does.
 - **The picture:** its layout, labels and SVG. Generated pictures are read back, and each address, count, line, arrow and mark is compared with the captures.
-- **The command:** its options, exit codes and saving, that each warning is printed with the right file and line, and the two counts. Generated captures give the same list and picture as CSV or CDX, in one file or many. The built program is run on up to 200,000 addresses, and on a million CDX rows of one address.
+- **The command:** its options, exit codes and saving, that each warning is printed with the right file and line, the two counts, which address an `--error-page` names, and the report of those that aren't in the files. Generated captures give the same list and picture as CSV or CDX, in one file or many. The built program is run on up to 200,000 addresses, and on a million CDX rows of one address.
