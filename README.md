@@ -79,21 +79,21 @@ The URL has to be a whole address, and its spellings are merged as usual. It's n
 ## What's proved, and what isn't
 
 Proved, for any run that finishes:
-- If a CSV file is accepted, it gives as many captures as it has rows after its header. If a CDX file is, its captures and the rows set aside add up to its rows. No row of either failed to be read, and as many lines are noted for a warning as it has captures with a broken location.
-- A revisit that has an original takes just that one's status and location, so it never borrows from a later capture, another address or another digest. Nothing else about any capture changes.
-- Every address that the captures name is considered exactly once, and uses its latest capture on or before the day. Of two at the same instant, a revisit with no original gives way to any other kind, and a correction to all the rest. Otherwise it uses the later row.
-- Following the redirects always finishes. It gives each address an end that they really lead to, and never stops short.
-- Each address has just the fate that the table above gives it. So one with no capture by that day is unknown, and never dead, even if it's named as an error page, and one that uses a correction or a revisit with no original is unknown, and never a loop.
-- Naming an error page never changes where any address ends, the capture that it uses, or the fate of one that ends elsewhere.
-- Every address is in the trees exactly once, in a tree of its own fate. So their counts add up to the number of distinct addresses.
-- Every branch of a tree is attached once, and every branch, chain and ring follows its addresses' redirects.
-- In the trees, a hop is marked just when both of its ends have a capture and those are at least `--gap-years` apart, even in a fan, a chain or a ring. Years are counted as an age is.
+- **No row is lost.** In a file that's accepted, the captures and any CDX rows set aside add up to the number of rows, leaving out headers and blank lines. A row that's found to be bad is never skipped.
+- **A revisit borrows just its original's status and location,** so never from a later capture, another address or another digest. Borrowing changes no other capture.
+- **Each address uses its latest capture on or before the day.** Of several at one instant, it uses the last row. But it uses a correction only if that instant has nothing better, and a revisit with no original only if it has nothing else.
+- **Each address ends where its redirects really lead,** however long the chain is.
+- **Each address has the fate that the table above gives it.** One with no capture by that day is unknown, even if it's named as an error page. So is one that uses a correction, or a revisit with no original.
+- **Naming an error page only changes the fates of addresses that end there.** It never changes where any address ends, or which capture it uses.
+- **Every address is in the trees exactly once,** in a tree of its own fate, even if it's only a redirect's target. So the trees' counts add up to the number of distinct addresses.
+- **Every branch, chain and ring follows its addresses' redirects,** and each branch is attached in just one place.
+- **A hop is marked just when it joins two captures at least `--gap-years` apart,** even in a fan, a chain or a ring. Those are whole years between their dates, as in a person's age.
 
-Apart from the first, the proofs start from the captures once they've been read, and stop at the trees before they're drawn. They don't show that building the trees finishes, or that nothing panics.
+Apart from the first, these start from the captures once they've been read, and stop at the trees before they're drawn. It isn't proved that every run finishes, or that none crashes.
 
 Only tested:
 - **Reading:** which files are CDX, which of their lines are headers, which rows are set aside, that good rows are accepted and bad ones refused, what their fields mean, which spellings are one address, which redirects are corrections, and which locations are broken. A sample file of each kind is damaged at every position.
 - **The list:** every column is compared with a model, on generated files with times of day, offsets, several spellings and error pages.
 - **Folding:** that anything is folded at all, which addresses count as similar, which keep their names, and that those in a fan share their status and their reason for being unknown, and all say "error page" or none does.
 - **The picture:** its layout, labels and SVG. Generated pictures are read back, and each address, count, line, arrow and mark is compared with the captures.
-- **The command:** its options, exit codes and saving, that each warning is printed with the right file and line, the two counts, which address an `--error-page` names, and the report of those that aren't in the files. Generated captures give the same list and picture as CSV or CDX, in one file or many. The built program is run on up to 200,000 addresses, and on a million CDX rows of one address.
+- **The command:** its options, exit codes and saving, that all the files are used in the order given, that each broken location gets a warning with the right file and line, the two counts on standard error, which address an `--error-page` names, and the report of those that aren't in the files. Generated captures give the same list and picture as CSV or CDX, in one file or many. The built program is run on up to 200,000 addresses, and on a million CDX rows of one address.
