@@ -1,4 +1,5 @@
 // These tests run the real main on a simulated machine.
+import gzip
 import server/scenarios {
   CommandResult, check_all_or_nothing, read_file, read_file_bytes, run_command, write_file,
 }
@@ -123,6 +124,27 @@ test "a file of captures is never overwritten, however the input arrives" with s
       expect read_file_bytes("kept") == contents
     }
   })
+}
+
+fn expect_to_keep(contents: [u8], command: Str, input: Str = site) {
+  write_file("kept", contents)
+  result = run_command("{command} --on 2012-06-30 -o kept", input: input)
+  expect result.exit_code == 2 and result.stdout == "" and result.stderr.contains("overwrite")
+  expect read_file_bytes("kept") == contents
+}
+
+test "nor are captures that can't be read as they stand, or any other file" with scenarios {
+  row = "http://a.org/x 20100101000000 text/html 200 AAA -\n"
+  contents = each(
+    gzip.compress(" CDX a b m s k r\n{row}"),
+    gzip.compress("WARC/1.0\r\nWARC-Type: response\r\n"),
+    concat([row]),
+    concat([[u8(0xff), 0xfe], site.bytes.flat_map(byte => concat([[byte, 0]]))]),  // UTF-16
+    concat([site.replace("\n", "\r")]),
+    concat(["url,timestamp,status,location,5\" disk\nhttp://a.org/x,2010-01-01,200,,\n"]),
+    concat(["Crawled again in 2011.\n"]),
+  )
+  with_tool(() => expect_to_keep(contents, each("-", "in --list"), " CDX a b m s k r\n{row}"))
 }
 
 test "an earlier output, or any other file, is replaced" with scenarios {

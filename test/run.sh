@@ -35,6 +35,12 @@ expect_text out 'http://a.org/old,dead end,http://a.org/new'
 expect_exit 2 "$PROGRAM" - --on 2005-01-01 -o in < in
 expect_text in 'url,timestamp,status,location'
 
+gzip -c in > in.gz
+cp in.gz before.gz
+gzip -dc in.gz | expect_exit 2 "$PROGRAM" - --on 2005-01-01 -o in.gz
+expect_text err overwrite
+cmp in.gz before.gz
+
 expect_exit 2 "$PROGRAM" missing --on 2005-01-01
 expect_text err 'no such file or folder'
 
