@@ -1,7 +1,8 @@
 // These tests run the real main on a simulated machine.
 import gzip
 import server/scenarios {
-  CommandResult, check_all_or_nothing, read_file, read_file_bytes, run_command, write_file,
+  CommandResult, check_all_or_nothing, read_file, read_file_bytes, run_command, start_command,
+  write_file,
 }
 import ./model { Address, Date, Spelling, Visit, check_list }
 import ./reading
@@ -113,6 +114,7 @@ test "a file of captures is never overwritten, however the input arrives" with s
     "{site}\na bad \"row",
     " CDX a b m s k r\nhttp://a.org/y 20100101000000 text/html 200 AAA -\n",
     "\u{feff}CDX a b s R\r\n",
+    "<svg,\"{"a long note\n".repeat(9_000)}\",{header}",
   )
   (source, format) = (each("kept", "-", "in"), each("", " --list"))
   with_tool(() => {
@@ -147,14 +149,62 @@ test "nor are captures that can't be read as they stand, or any other file" with
   with_tool(() => expect_to_keep(contents, each("-", "in --list"), " CDX a b m s k r\n{row}"))
 }
 
-test "an earlier output, or any other file, is replaced" with scenarios {
+test "an empty file, a picture or a list is replaced by either" with scenarios {
+  command = "in --on 2005-01-01{each("", " --list")}"
   with_tool(() => {
-    picture = run_command("in --on 2005-01-01").stdout
-    for contents in [picture, site_table, "", "\"", "url,status\n"] {
+    for contents in [run_command("in --on 2005-01-01").stdout, site_table, ""] {
       write_file("out", contents)
-      expect run_command("in --on 2005-01-01 --list -o out") == CommandResult {}
-      expect read_file("out") == site_table
+      expect run_command("{command} -o out") == CommandResult {}
+      expect read_file("out") == run_command(command).stdout
     }
+  })
+}
+
+const list_header = "url,fate,ends_at,captured,status,location,years_apart"
+
+// A file is drawn as a few of these and then any bytes, so that many only just miss.
+table Scrap  | written: Str {
+  svg        | "<svg"
+  cut_svg    | "<sv"
+  upper_svg  | "<SVG"
+  list       | list_header
+  cut_list   | "url,fate,ends_at,captured,status,location,years_apar"
+  line_feed  | "\n"
+  cr         | "\r"
+  space      | " "
+  comma      | ","
+  order_mark | "\u{feff}"
+}
+
+type Scraps = List<Scrap> where it.size <= 3
+
+test "no other file is ever changed" (scraps: Scraps, rest: List<u8>) with scenarios {
+  start = scraps.map(scrap => scrap.written).join("")
+  with_tool(() => {
+    for contents in [concat([start]), concat([start, rest])] {
+      text = contents.utf8_lossy()
+      if text == "" or text.starts_with("<svg") or text.lines().first() == list_header {
+        write_file("out", contents)
+        expect run_command("in --on 2005-01-01 --list -o out") == CommandResult {}
+        expect read_file("out") == site_table
+      } else {
+        expect_to_keep(contents, "in")
+      }
+    }
+  })
+}
+
+// As in `crawl | tee kept | basins - -o kept`.
+test "nor is one that's filled while the captures are being read" with scenarios {
+  with_tool(() => {
+    if each(true, false) { write_file("kept", "") }
+    tool = start_command("- --on 2005-01-01 -o kept")
+    expect tool.wait_for_exit(1s) is none
+    write_file("kept", site)
+    tool.type_text(site)
+    tool.close_input()
+    expect tool.wait_for_exit(1s) == 2 and tool.stderr().contains("overwrite")
+    expect read_file("kept") == site
   })
 }
 
