@@ -16,6 +16,7 @@ None.
 10. Every CDX row becomes a capture, is counted as set aside, or stops the run.
 11. The same captures in the same order give the same list and picture, as CSV or CDX, in one file or many.
 12. Naming an error page never changes where any address ends, or the fate of one that ends elsewhere.
+13. `-o` never changes an existing file, unless it's empty or begins as a picture or a list does.
 
 ## Other rules
 - Every address in the files counts on every day, whether it was captured or only named as a redirect's target, so that two days' totals can be compared.
@@ -55,4 +56,6 @@ None.
 - A label longer than 56 characters loses its middle, and a tooltip lists at most 20 addresses.
 - Each fate in the bar of shares is labeled with its name and its percentage of the addresses. That's rounded to the nearest whole number, so they may not add up to 100, and a share that would round to none or all, but isn't, is shown as <1% or >99%.
 - For an address that drains into a loop, `ends_at` in the list is one member of that loop, and the same one for all of them.
-- `-o` refuses to overwrite any file whose first row names the four columns of captures, any CDX file, even one with a bad header, or a file that it can't read to find out.
+- For `-o`, a list's first line ends at LF, CR LF or the end of the file, and nothing may come before its header or `<svg`, not even a byte-order mark. A file whose first row names the four columns of captures is refused even if it begins with `<svg`. One that can't be read to find out is refused with exit code 3.
+- The file that `-o` names is checked before any captures are read, and again just before it's saved.
+- `/dev/stdout`, `/dev/stderr`, `/dev/fd/1` and `/dev/fd/2` count as devices, even if the shell has sent them to a file. The output is added to that file as if it were printed, unless it's a CSV or CDX file of captures.

@@ -11,13 +11,13 @@
 | Option | Meaning |
 |-|-|
 | `--on DAY` | The day to examine, as YYYY-MM-DD. Days are in UTC. |
-| `-o FILE` | Save to this file, and don't print. A CSV or CDX file of captures is never overwritten. |
+| `-o FILE` | Save to this file, and don't print. An existing file is only replaced if it's empty, begins with `<svg`, or has exactly the list's header as its first line. |
 | `--gap-years N` | Mark hops whose captures are at least N years apart (2 by default). |
 | `--fan-size N` | Fold similar addresses when there are at least N (5 by default). |
 | `--error-page URL` | Count this page, and every address that ends there, as a dead end. It may be given several times. |
 | `--list` | List every address and its fate as CSV, in place of the picture. |
 
-It exits with 1 for a mistake in the captures, 2 for a wrong argument or a file that can't be read, and 3 if the output can't be written. A redirect with a broken location, such as `http:/b`, isn't a mistake: it gets a warning on standard error, and the run goes on.
+It exits with 1 for a mistake in the captures, 2 for a wrong argument, a file that can't be read or one that `-o` won't overwrite, and 3 if the output can't be written. A redirect with a broken location, such as `http:/b`, isn't a mistake: it gets a warning on standard error, and the run goes on.
 
 ## The captures
 
@@ -96,4 +96,4 @@ Only tested:
 - **The list:** every column is compared with a model, on generated files with times of day, offsets, several spellings and error pages.
 - **Folding:** that anything is folded at all, which addresses count as similar, which keep their names, and that those in a fan share their status and their reason for being unknown, and all say "error page" or none does.
 - **The picture:** its layout, labels and SVG. Generated pictures are read back, and each address, count, line, arrow and mark is compared with the captures.
-- **The command:** its options, exit codes and saving, that all the files are used in the order given, that each broken location gets a warning with the right file and line, the two counts on standard error, which address an `--error-page` names, and the report of those that aren't in the files. Generated captures give the same list and picture as CSV or CDX, in one file or many. The built program is run on up to 200,000 addresses, and on a million CDX rows of one address.
+- **The command:** its options, exit codes and saving, which files `-o` may replace, that all the files are used in the order given, that each broken location gets a warning with the right file and line, the two counts on standard error, which address an `--error-page` names, and the report of those that aren't in the files. Generated captures give the same list and picture as CSV or CDX, in one file or many. The built program is run on up to 200,000 addresses, and on a million CDX rows of one address.

@@ -107,21 +107,36 @@ fn warn_of_broken_locations(lines: [Size], name: Str?) {
   for line in lines { io.print_error("basins: {about_line(name, line, warning)}") }
 }
 
+// The output is added to these as if it were printed, even if the shell has sent them to a file.
+const standard_streams: [Str; 4] = ["/dev/stdout", "/dev/stderr", "/dev/fd/1", "/dev/fd/2"]
+
 // This looks inside the file, since captures that are piped in have no name to compare with it.
-fn holds_captures(path: Path) -> Bool {
-  stat = io.stat(path) else return false
-  if stat.kind is not :file { return false }
-  text = io.read(path).utf8_lossy()
-  cdx.has_header(text) or captures.has_header(text)
+fn may_write_to(out: cli.File) -> Bool {
+  stat = io.stat(out.path()) else return true
+  if stat.kind is not :file { return true }
+  if not standard_streams.has(out.text()) and not is_empty_or_output(out.path()) { return false }
+
+  // Captures can pass that test, since a CSV file's first column may be named <svg.
+  text = io.read(out.path()).utf8_lossy()
+  not cdx.has_header(text) and not captures.has_header(text)
 }
 
-fn refuse_to_overwrite_captures(out: Path) {
-  is_captures = holds_captures(out) catch e {
+// Reads just the start, since the file may be a whole archive.
+fn is_empty_or_output(path: Path) -> Bool {
+  var reader = io.reader(path)
+  if reader.fill(listing.header.size + "\r\n".size) == 0 { return true }
+  start = reader.buffered().utf8_lossy()
+  start.starts_with("<svg") or start.lines().first() == listing.header
+}
+
+fn check_output_file(out: cli.File) {
+  may_write = may_write_to(out) catch e {
     fail Failure { trouble: :output_lost, message: "couldn't check the output file: {e}" }
   }
 
-  if is_captures {
-    fail Failure { trouble: :bad_arguments, message: "--out would overwrite the captures" }
+  if not may_write {
+    message = "--out would overwrite a file that isn't a picture or a list"
+    fail Failure { trouble: :bad_arguments, message }
   }
 }
 
@@ -158,11 +173,14 @@ fn warn_of_missing_error_pages(error_pages: Set<Text>, places: [fates.Place]) {
 
 fn run(options: Options) {
   error_pages = parse_error_pages(options.error_pages)
-  if options.out is some(out) { refuse_to_overwrite_captures(out.path()) }
+  if options.out is some(out) { check_output_file(out) }
   places = fates.on_day(read_all_captures(options.files), options.day, error_pages)
   warn_of_missing_error_pages(error_pages, places)
   rules = fans.Rules { fan_size: options.fan_size, gap_years: options.gap_years }
   output = if options.list { listing.text(places) } else { picture.svg(places, options.day, rules) }
+
+  // The file may have been filled since, even by the pipeline that brought the captures.
+  if options.out is some(out) { check_output_file(out) }
   io.save_or_print(options.out?.path(), add => add(output)) catch e {
     fail Failure { trouble: :output_lost, message: "couldn't write the output: {e}" }
   }

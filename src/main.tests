@@ -25,6 +25,8 @@ const site_table = """
 
   """
 
+const overwrite_message = "--out would overwrite a file that isn't a picture or a list"
+
 fn with_tool(scene: fn()) {
   scenarios.run(main, autostart: false, files: [("in", site)], scene)
 }
@@ -99,8 +101,7 @@ test "bad arguments are refused, and the captures are never overwritten" with sc
     expect run_command("in --on 2005-01-01 --gap-years 0").exit_code == 2
     expect run_command("in --on 2005-02-30").exit_code == 2
     expect run_command("x --on 2005-01-01") == refusal(2, "\"x\": no such file or folder")
-    expect run_command("in --on 2005-01-01 -o ./in")
-      == refusal(2, "--out would overwrite the captures")
+    expect run_command("in --on 2005-01-01 -o ./in") == refusal(2, overwrite_message)
     expect read_file("in") == site
     expect run_command("in --on 2005-01-01 -o no/out").exit_code == 3
   })
@@ -122,7 +123,7 @@ test "a file of captures is never overwritten, however the input arrives" with s
     for contents in [concat([kept]), concat([kept, [u8(0xe9)]])] {
       write_file("kept", contents)
       expect run_command("{source} --on 2005-01-01 -o kept{format}", input: site)
-        == refusal(2, "--out would overwrite the captures")
+        == refusal(2, overwrite_message)
       expect read_file_bytes("kept") == contents
     }
   })
@@ -130,8 +131,8 @@ test "a file of captures is never overwritten, however the input arrives" with s
 
 fn expect_to_keep(contents: [u8], command: Str, input: Str = site) {
   write_file("kept", contents)
-  result = run_command("{command} --on 2012-06-30 -o kept", input: input)
-  expect result.exit_code == 2 and result.stdout == "" and result.stderr.contains("overwrite")
+  expect run_command("{command} --on 2012-06-30 -o kept", input: input)
+    == refusal(2, overwrite_message)
   expect read_file_bytes("kept") == contents
 }
 

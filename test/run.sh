@@ -41,6 +41,19 @@ gzip -dc in.gz | expect_exit 2 "$PROGRAM" - --on 2005-01-01 -o in.gz
 expect_text err overwrite
 cmp in.gz before.gz
 
+# Pipes and devices are written, and a standard stream is added to, wherever it leads.
+expect_exit 0 "$PROGRAM" in --on 2005-01-01 -o /dev/null
+mkfifo pipe
+timeout 20 cat pipe > piped &
+expect_exit 0 "$PROGRAM" in --on 2005-01-01 --list -o pipe
+wait
+cmp piped saved
+for stream in /dev/stdout /dev/stderr /dev/fd/1 /dev/fd/2; do
+  echo earlier > log
+  "$PROGRAM" in --on 2005-01-01 --list -o $stream >> log 2>&1
+  (echo earlier; cat saved) | cmp - log
+done
+
 expect_exit 2 "$PROGRAM" missing --on 2005-01-01
 expect_text err 'no such file or folder'
 
