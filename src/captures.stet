@@ -32,6 +32,10 @@ pub fn Capture.target(self) -> Text? {
   if @location is :target(target) { target } else { none }
 }
 
+pub spec fn Capture.forwards_to_itself(self) -> Bool {
+  @location is :target(target) and target == @address
+}
+
 pub table Problem   | message: Str {
   bad_header        | "the first row must name the columns url, timestamp, status and location"
   repeated_column   | "only one column each can be named url, timestamp, status and location"

@@ -87,7 +87,12 @@ pub fn capture_on(all: [Capture], address: Str, day: time.Date) -> Capture? {
   all
     .filter(capture => capture.address == address and capture.made < day.start_of_day() + 24h)
     .sorted_by(
-      capture => (capture.made, capture.status is not none, capture.location is not :correction)
+      capture => (
+        capture.made,
+        capture.status is not none,
+        capture.location is not :correction,
+        capture.target() != address,
+      )
     )
     .last()
 }

@@ -146,7 +146,14 @@ pub fn Visit.cdx_line(self) -> Text {
 fn latest(visits: [Visit], address: Address, day: Date) -> Visit? {
   visits
     .filter(visit => visit.address == address and visit.date.number() <= day.number())
-    .sorted_by(visit => (visit.date.number(), Int(visit.hour), not visit.is_correction()))
+    .sorted_by(
+      visit => (
+        visit.date.number(),
+        Int(visit.hour),
+        not visit.is_correction(),
+        visit.target() != address,
+      )
+    )
     .last()
 }
 

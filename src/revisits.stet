@@ -11,12 +11,17 @@ spec fn may_lend(other: Capture, revisit: Capture) -> Bool {
 }
 
 // Whether `from` is the latest of the rows that may lend to the revisit. In a tie a correction
-// gives way, and otherwise the later row wins.
+// gives way, then a redirect to itself, and otherwise the later row wins.
 spec fn is_original(from: Int, revisit: Capture, all: [Capture]) -> Bool {
   0 <= from < all.size and may_lend(all[from], revisit) and every row, other in all {
     if may_lend(other, revisit) {
-      (other.made, other.location is not :correction, row)
-        <= (all[from].made, all[from].location is not :correction, from)
+      (other.made, other.location is not :correction, not other.forwards_to_itself(), row)
+        <= (
+          all[from].made,
+          all[from].location is not :correction,
+          not all[from].forwards_to_itself(),
+          from,
+        )
     }
   }
 }

@@ -53,7 +53,9 @@ test "each revisit borrows what a search of every row finds" (rows: [Crawled; 30
     original = all
         .filter(other => other.status is not none and other.made <= capture.made)
         .filter(other => other.address == capture.address and other.digest == capture.digest)
-        .sorted_by(other => (other.made, other.location is not :correction))
+        .sorted_by(
+          other => (other.made, other.location is not :correction, other.target() != other.address)
+        )
         .last()
       else return capture
     Capture { ..original, made: capture.made }

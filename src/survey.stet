@@ -23,14 +23,17 @@ spec fn is_fair(evidence: Evidence, address: Text, all: [Capture], day: time.Dat
   }
 }
 
-// Whether `chosen` is the last of the rows that were made at its instant, leaving out corrections
-// unless there's nothing better, and revisits with no original unless there's nothing else.
+// Whether `chosen` is the last of the rows that were made at its instant, leaving out redirects to
+// itself and then corrections unless there's nothing better, and revisits with no original unless
+// there's nothing else.
 spec fn wins_tie(chosen: Capture, history: [Capture]) -> Bool {
   last = history.find_last_where(
     other => other.made == chosen.made
       and other.status is not none
       and other.location is not :correction
+      and not other.forwards_to_itself()
   )
+    else history.find_last_where(other => other.made == chosen.made and other.forwards_to_itself())
     else history.find_last_where(other => other.made == chosen.made and other.status is not none)
     else history.find_last_where(other => other.made == chosen.made)
   last is some(at) and history[at] == chosen
@@ -65,6 +68,18 @@ pub fn on_day(all: [Capture], day: time.Date) -> List<Entry> {
   claim every entry in result {
     if entry.evidence is :captured(chosen) {
       wins_tie(chosen, all.filter(capture => capture.address == entry.address))
+    }
+  }
+
+  // In any order of rows, a redirect to itself hides no page, error or other redirect of its
+  // instant.
+  claim every entry in result {
+    if entry.evidence is :captured(chosen) and chosen.forwards_to_itself() {
+      every other in all {
+        if other.address == entry.address and other.made == chosen.made {
+          other.forwards_to_itself() or other.location is :correction or other.status is none
+        }
+      }
     }
   }
 
