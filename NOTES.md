@@ -17,6 +17,7 @@ None.
 11. The same captures in the same order give the same list and picture, as CSV or CDX, in one file or many.
 12. Naming an error page never changes where any address ends, or the fate of one that ends elsewhere.
 13. `-o` never changes an existing file, unless it's empty or begins as a picture or a list does.
+14. An address's redirect to itself never hides a page, an error or another redirect captured at the same instant, whatever the rows' order.
 
 ## Other rules
 - Every address in the files counts on every day, whether it was captured or only named as a redirect's target, so that two days' totals can be compared.
@@ -28,9 +29,9 @@ None.
 - A captured url needn't be on the web, so `file:///x` and `http://a b.org/` are accepted and counted.
 - Two spellings are one address if they differ only in the case of the scheme or host, the case of an escape's two hex digits in the path or query, a default port, a fragment, `.` and `..` segments, or a missing `/` after the host. `http` and `https`, `www.`, a trailing slash and an escape for a plain character, such as `%7E` for `~`, all make different addresses, except that `%2e` counts as a dot in a `.` or `..` segment. Only ASCII letters lose their case in a host, so the forms of an international host stay apart.
 - Spaces, quotes, angle brackets, backslashes and non-ASCII characters in an address are percent-encoded, and shown that way. An escape in a path or a query is shown in upper case, and a `%` without two hex digits after it stays as it is.
-- A redirect is a *correction* if it leads to its own address under another spelling. To tell, a relative location is completed from the url as written, both fragments are dropped, and the two texts are compared. If they're the same, it's a true loop.
+- A redirect is a *correction* if it leads to its own address under another spelling. To tell, a relative location is completed from the url as written, both fragments are dropped, and the two texts are compared. If they're the same, it's a true redirect to itself.
 - Completing a location resolves its `.` and `..` segments, but not `%2e`, and changes no other character. A whole location is compared as it's written.
-- Of two captures of one address at the same instant, a revisit with no original gives way to every other kind, and a correction to all the rest. Other ties go to the later row. A date with no time means midnight, so two such rows for one day tie.
+- Of two captures of one address at the same instant, a revisit with no original gives way to every other kind, a correction to all the rest, and then a redirect straight to that same address to all that are left, even a redirect whose location is missing or broken. A revisit that has an original is of its original's kind. Other ties go to the later row. A date with no time means midnight, so two such rows for one day tie.
 - An address whose chosen capture is a correction is unknown, and ends at itself. The list gives its date and status, with no location or years, and the picture says that it only corrects a spelling.
 - A location counts only on a 3xx row other than 304. A location of `-` is empty.
 - A location is *broken* if it can't be read as an address, like `http:/b`, `http://`, `///b` or `12:30.html`. Its target is never guessed. It's listed like a redirect with no location, and the picture says that it's broken.

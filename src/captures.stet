@@ -22,10 +22,17 @@ pub data Capture {
 } where location is :absent or (status is some(code) and is_redirect(code))
 
 // Of two captures of one address, the one of higher rank is used, or else the later row. At one
-// instant, a correction doesn't show what was there, and a revisit with no original shows even
-// less.
+// instant, a redirect to itself may only have set a cookie, a correction doesn't show what was
+// there, and a revisit with no original shows even less.
 pub fn Capture.rank(self) -> (Moment, Int) {
-  (@made, if @status is none { 0 } else if @location is :correction { 1 } else { 2 })
+  worth = match @location {
+    :absent if @status is none => 0
+    :correction => 1
+    :target(target) if target == @address => 2
+    :absent | :target(_) | :broken => 3
+  }
+
+  (@made, worth)
 }
 
 pub fn Capture.target(self) -> Text? {

@@ -367,7 +367,10 @@ fn Row.line(self) -> Text {
 fn model_fate(rows: [Row], start: Name, day: Day) -> Str {
   var name = start
   for _ in Name.all {
-    row = rows.filter(row => row.name == name and row.day <= day).sorted_by(row => row.day).last()
+    row = rows
+        .filter(row => row.name == name and row.day <= day)
+        .sorted_by(row => (row.day, row.reply != :moved(name)))
+        .last()
       else return "unknown"
     match row.reply {
       :page => return "page"
