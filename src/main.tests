@@ -347,6 +347,25 @@ test "the case of an escape's digits makes no difference" with scenarios {
   })
 }
 
+test "FTP's default port makes no difference" with scenarios {
+  with_tool(() => {
+    expect list_in_2012([
+      "ftp://a.org/f.zip,2010-01-01,226,",
+      "http://a.org/get,2010-01-01,302,ftp://a.org:21/f.zip",
+      "FTP://a.org:21/g.zip,2010-01-01,550,",
+      "ftp://a.org:80/f.zip,2010-01-01,550,",
+      "http://a.org:21/get,2010-01-01,404,",
+    ])
+      == listed([
+        "ftp://a.org/f.zip,page,ftp://a.org/f.zip,2010-01-01,226,,",
+        "ftp://a.org/g.zip,dead end,ftp://a.org/g.zip,2010-01-01,550,,",
+        "ftp://a.org:80/f.zip,dead end,ftp://a.org:80/f.zip,2010-01-01,550,,",
+        "http://a.org/get,page,ftp://a.org/f.zip,2010-01-01,302,ftp://a.org/f.zip,0",
+        "http://a.org:21/get,dead end,http://a.org:21/get,2010-01-01,404,,",
+      ])
+  })
+}
+
 // Few addresses and days, so that chains, loops and ties are common.
 type Name = a | b | c | d | e
 type Day = Int where 1 <= it <= 4
