@@ -27,6 +27,21 @@ test "what a server can tell apart is kept" {
 expect parse("https://a.org:443/my café") == "https://a.org/my%20caf%C3%A9"
 expect parse(each("", "a.org/x", "a.org:80/x", "/x", "http://", "http://a.org:port/")) is none
 
+test "of all ports, a scheme loses just its own default, if it has one" {
+  (scheme, default_port) = each(
+    ("http", some(80)),
+    ("https", some(443)),
+    ("ftp", some(21)),
+    ("FTP", some(21)),
+    (each("ftps", "sftp", "ws", "wss", "gopher", "rtsp"), none),
+  )
+  site = "{scheme.lower_ascii()}://a.org"
+  for port in 0..=65_535 {
+    expect parse("{scheme}://a.org:{port}/x")
+      == if port == default_port { "{site}/x" } else { "{site}:{port}/x" }
+  }
+}
+
 // Parts of a path or a query. None begins with a hex digit, which would join the one before it.
 table Piece   | written: Str | shown: Str {
   word        | "xab"        | "xab"
