@@ -61,7 +61,7 @@ pub fn repeats_spelling(base: Str, location: Str) -> Bool {
 fn verbatim(text: Str) -> Text { escaped(text.cut('#').0.replace("%", "%25")) }
 
 fn is_default_port(scheme: Str, port: Int) -> Bool {
-  (scheme == "http" and port == 80) or (scheme == "https" and port == 443)
+  (scheme, port) is ("http", 80) | ("https", 443) | ("ftp", 21)
 }
 
 // A percent sign without two hex digits after it isn't an escape.
