@@ -1088,3 +1088,25 @@ test "error pages say so, fold only with each other, and count as dead ends in t
     expect sheet.find("share").map(share => share.text) == ["Pages 25%", "Dead ends 75%"]
   })
 }
+
+// Each card's count, and the two lines of its heading.
+fn cards_in_2012(rows: [Text]) -> List<Text> {
+  sheet = reading.parse(run_command("- --on 2012-06-30", input: header + rows.join("\n")).stdout)
+  reading.basins(sheet).map(basin => "{basin.count}: {basin.title}, {basin.subtitle}")
+}
+
+fn login_loops(names: Str) -> List<Text> {
+  names.words().list().flat_map(name => [
+    "http://a.org/{name},2010-01-01,302,/login?next={name}",
+    "http://a.org/login?next={name},2010-01-01,302,/{name}",
+  ])
+}
+
+test "similar loops are folded, however their names sort" with scenarios {
+  with_tool(() => {
+    expect cards_in_2012(login_loops("about board events faq {each("help", "news")}"))
+      == ["10: 5 × /*, 5 loops of 2 hops"]
+    expect cards_in_2012(login_loops("about board events faq news help press shop staff visit"))
+      == ["20: 10 × /*, 10 loops of 2 hops"]
+  })
+}

@@ -69,7 +69,14 @@ pub data Spot {
   inlet: Point?,
 }
 
-pub data Basin { fate: Text, count: Text, spots: List<Spot>, hops: List<Hop> }
+pub data Basin {
+  fate: Text,
+  count: Text,
+  title: Text,
+  subtitle: Text,
+  spots: List<Spot>,
+  hops: List<Hop>,
+}
 
 pub fn basins(element: Element) -> List<Basin> {
   if element.children.any(child => child.get("class") == "card") { return [basin_of(element)] }
@@ -95,7 +102,8 @@ fn basin_of(card: Element) -> Basin {
   }
 
   fate = card.get("class") else panic("a card has no fate")
-  Basin { fate, count: card.find("count")[0].text, spots, hops }
+  (title, subtitle) = (card.find("title")[0].text, card.find("detail")[0].text)
+  Basin { fate, count: card.find("count")[0].text, title, subtitle, spots, hops }
 }
 
 fn tooltip_of(group: Element) -> List<Text> { group.children[0].text.lines().map(line => "{line}") }
