@@ -166,3 +166,75 @@ test "the same holds for similar loops, which fold unless they're busy" (enterin
     expect trees(fates.on_day(all, date(day)), rules).size == if others < 10 { 1 } else { 2 }
   }
 }
+
+// A member of a loop. Its number begins its folder's name, so it decides how the member sorts, and
+// makes no difference to what it's like.
+type Two = Int where 0 <= it <= 1
+type Digit = Int where 0 <= it <= 9
+data Member { number: Digit, section: Two, file_type: Two, status: Two }
+type Loop = List<Member> where 1 <= it.size <= 4
+
+fn Member.path(self, of_loop: Int, at: Int) -> Text {
+  "/{@number}{["a", "b"][@section]}/{of_loop}-{at}.{["htm", "pdf"][@file_type]}"
+}
+
+fn Member.is_like(self, other: Member, way: Likeness) -> Bool {
+  @status == other.status
+    and (way is :same_site or @section == other.section)
+    and (way is not :same_folder or @file_type == other.file_type)
+}
+
+fn match_from_some_member(a: [Member], b: [Member], way: Likeness) -> Bool {
+  positions = List.filled_by(a.size, at => at)
+  a.size == b.size
+    and positions.any(start => positions.all(at => a[at].is_like(b[(start + at) % a.size], way)))
+}
+
+// For each loop, those that share its card. This never looks at a name.
+fn model_cards(loops: [Loop], fan_size: Int) -> List<List<Int>> {
+  var cards = List.filled_by(loops.size, at => List.filled(1, at))
+  var loose = List.filled_by(loops.size, at => at)
+  for way in Likeness.all {
+    for at in loose {
+      similar = loose.filter(other => match_from_some_member(loops[at], loops[other], way))
+      if similar.size >= fan_size { cards[at] = similar }
+    }
+
+    loose.retain(at => cards[at].size == 1)
+    if loose.size <= 8 { break }
+  }
+
+  cards
+}
+
+test "loops are folded just when they match hop by hop, whichever members sort first" (
+  loops: [Loop; 24],
+) {
+  var all = List<Capture>(), loop_of = Map<Text, Int>()
+  for i, members in loops {
+    for at, member in members {
+      next = (at + 1) % members.size
+      capture = redirect(member.path(i, at), day, members[next].path(i, next))
+      all.push(Capture { ..capture, status: 301 + member.status })
+      loop_of[capture.address] = i
+    }
+  }
+
+  places = fates.on_day(all, date(day))
+  for fan_size in 2..=5 {
+    rules = Rules { fan_size, gap_years: 2 }
+    check_trees(all, date(day), rules)
+    expected = model_cards(loops, fan_size)
+    for tree in trees(places, rules) {
+      card = tree.nodes[0].members.map(
+        at => loop_of.get(places[at].entry.address) else panic("it's in no loop")
+      )
+      expect card.sorted() == expected[card[0]]
+
+      // A loop that isn't folded starts from its first address.
+      if card.size == 1 {
+        expect tree.nodes.all(node => tree.nodes[0].members <= node.members)
+      }
+    }
+  }
+}
