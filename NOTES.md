@@ -18,6 +18,7 @@ None.
 12. Naming an error page never changes where any address ends, or the fate of one that ends elsewhere.
 13. `-o` never changes an existing file, unless it's empty or begins as a picture or a list does.
 14. An address's redirect to itself never hides a page, an error or another redirect captured at the same instant, whatever the rows' order.
+15. Whether loops are folded together never depends on which of their members sorts first.
 
 ## Other rules
 - Every address in the files counts on every day, whether it was captured or only named as a redirect's target, so that two days' totals can be compared.
@@ -52,7 +53,7 @@ None.
 - A hop to an address with no capture by that day is never marked.
 - Addresses are similar if they're on one site and have the same folder and file type, or the same path and a query, whatever their numbers. While more than 8 are left unfolded in one place, those in the same top folder are folded too, and then those on the same site.
 - The addresses in a fan share their fate, status and mark, and any reason for being unknown. A named page with a 2xx or 304 status reads like "200 error page", and is only folded with others that read the same. An address that 10 or more others drain through is never put in a fan, though it may be in a chain. All that are in a loop, or enter it, drain through each of its members.
-- Similar ends, and similar loops, are folded into one tree. A branch that points at a fan forwards to one of its addresses, and its tooltip and `--list` say which.
+- Similar ends, and similar loops, are folded into one tree. Loops are similar if they match hop by hop, starting from some member of each. A branch that points at a fan forwards to one of its addresses, and its tooltip and `--list` say which.
 - Similar addresses that forward to each other in single file are folded into a chain, unless they're in a loop.
 - A label longer than 56 characters loses its middle, and a tooltip lists at most 20 addresses.
 - Each fate in the bar of shares is labeled with its name and its percentage of the addresses. That's rounded to the nearest whole number, so they may not add up to 100, and a share that would round to none or all, but isn't, is shown as <1% or >99%.

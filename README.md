@@ -97,6 +97,6 @@ Apart from the first, these start from the captures once they've been read, and 
 Only tested:
 - **Reading:** which files are CDX, which of their lines are headers, which rows are set aside, that good rows are accepted and bad ones refused, what their fields mean, which spellings are one address, which redirects are corrections, and which locations are broken. A sample file of each kind is damaged at every position.
 - **The list:** every column is compared with a model, on generated files with times of day, offsets, several spellings and error pages.
-- **Folding:** that anything is folded at all, which addresses count as similar, which keep their names, and that those in a fan share their status and their reason for being unknown, and all say "error page" or none does.
+- **Folding:** that anything is folded at all, which addresses and loops count as similar, whichever member of a loop sorts first, which keep their names, and that those in a fan share their status and their reason for being unknown, and all say "error page" or none does.
 - **The picture:** its layout, labels and SVG. Generated pictures are read back, and each address, count, line, arrow and mark is compared with the captures.
 - **The command:** its options, exit codes and saving, which files `-o` may replace, that all the files are used in the order given, that each broken location gets a warning with the right file and line, the two counts on standard error, which address an `--error-page` names, and the report of those that aren't in the files. Generated captures give the same list and picture as CSV or CDX, in one file or many. The built program is run on up to 200,000 addresses, and on a million CDX rows of one address.

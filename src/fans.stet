@@ -5,7 +5,7 @@ import time
 import ./captures { Capture, Location }
 import ./drainage
 import ./fates { Fate, Place }
-import ./forest { Forest, times_in }
+import ./forest { Forest, from_first_address, times_in, turned }
 import ./gaps
 import ./likeness { Likeness }
 
@@ -406,7 +406,7 @@ fn Folder.is_hub(self, unit: [Size]) -> Bool {
 // Puts each unit in one group, which is a fan or else has only that unit.
 fn Folder.fold(self, units: [Unit]) -> List<List<Unit>> {
   claim every address: Size { times_in_groups(result, address) == times_in(units, address) }
-  claim every group in result { @is_alike(group) and is_among(group, units) }
+  claim every group in result { @is_alike(group) and @is_among(group, units) }
 
   var groups = List<List<Unit>>(), loose = List<Unit>()
   for done, unit in units {
@@ -437,7 +437,11 @@ fn Folder.fold(self, units: [Unit]) -> List<List<Unit>> {
           == times_in(units, address)
       }
 
-      if group.size >= @rules.fan_size { groups.push(group) } else { loose.extend(group) }
+      if group.size >= @rules.fan_size {
+        groups.push(group)
+      } else {
+        loose.append(group.map(from_first_address))
+      }
     }
 
     if loose.size <= crowd_size { break }
@@ -455,10 +459,11 @@ fn Folder.fold(self, units: [Unit]) -> List<List<Unit>> {
   groups
 }
 
-// This is `group_by`, written out, since a proof can't follow that through a key that may panic.
+// Loops are alike if they match hop by hop, starting from some member of each. So each is turned
+// to line up with the first of its group.
 fn Folder.group_alike(self, units: [Unit], way: Likeness) -> List<List<Unit>> {
   claim every address: Size { times_in_groups(result, address) == times_in(units, address) }
-  claim every group in result { @is_alike(group) and is_among(group, units) }
+  claim every group in result { @is_alike(group) and @is_among(group, units) }
 
   var groups = List<List<Unit>>(), positions = Map<List<FanKey>, Size>()
   for done, unit in units {
@@ -470,8 +475,8 @@ fn Folder.group_alike(self, units: [Unit], way: Likeness) -> List<List<Unit>> {
 
     keys = unit.map(at => @key(at, way))
     prove @has_keys(unit, keys)
-    if positions.get(keys) is some(at) {
-      groups[at].push(unit)
+    if find_group(keys, positions) is some((at, start)) {
+      groups[at].push(turned(unit, start))
     } else {
       positions[keys] = groups.size
       groups.push([unit])
@@ -479,6 +484,17 @@ fn Folder.group_alike(self, units: [Unit], way: Likeness) -> List<List<Unit>> {
   }
 
   groups
+}
+
+// Returns the position of the group that these keys match, and the key to start from. It can afford
+// to try each, since a loop of more than `hub_size` is a hub, and never gets here.
+fn find_group(keys: List<FanKey>, positions: Map<List<FanKey>, Size>) -> (Size, Size)? {
+  if positions.get(keys) is some(at) { return (at, 0) }
+  for start in 1..keys.size {
+    if positions.get(turned(keys, start)) is some(at) { return (at, start) }
+  }
+
+  none
 }
 
 // A fan is drawn with one fate, one status, one reason for being unknown and one mark, so its

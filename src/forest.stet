@@ -139,7 +139,6 @@ fn count_upstream(outlets: [List<Size>], feeders: [List<Size>]) -> List<Int> {
   upstream
 }
 
-// A loop starts at its first address in alphabetical order, so that similar loops line up.
 fn outlet(places: [Place], end: Size) -> List<Size> {
   proved require shares_ends(places), end < places.size, places[end].end == end
   claim is_outlet(places, result)
@@ -156,7 +155,14 @@ fn outlet(places: [Place], end: Size) -> List<Size> {
     here = target
   }
 
-  first = members.find_min_by(at => at) else panic("an outlet has its end")
   proof closed_path_is_outlet(places, end, members)
-  members[first..] + members[..first]
+  from_first_address(members)
 }
+
+// A loop starts at its first address in alphabetical order, unless it's lined up with others.
+pub fn from_first_address(members: [Size]) -> List<Size> {
+  turned(members, members.find_min_by(at => at) else panic("an outlet has a member"))
+}
+
+// The same ring of items, starting from the one at `start`.
+pub fn turned<T: Copy>(items: [T], start: Size) -> List<T> { items[start..] + items[..start] }

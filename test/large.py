@@ -53,6 +53,13 @@ check(
     3,
     broken_lines=range(4, n + 2, 3),
 )
+check(
+    "similar loops that sort either way",
+    [(f"/{'az'[i % 2]}{i}", 302, f"/login?next={i}") for i in range(n)]
+    + [(f"/login?next={i}", 302, f"/{'az'[i % 2]}{i}") for i in range(n)],
+    {"endless": 2 * n},
+    1,
+)
 
 # None of these can be folded.
 n = 20_000

@@ -42,12 +42,21 @@ spec fn Folder.starts_from(self, node: Node, units: [Unit]) -> Bool {
   }
 }
 
-spec fn is_among(group: [Unit], units: [Unit]) -> Bool {
-  every unit in group { units.has(unit) }
+// What still holds of `original` once it's been turned to start from any of its members.
+spec fn Folder.stands_for(self, unit: [Size], original: [Size]) -> Bool {
+  unit.size == original.size
+    and (unit.size != 1 or unit[0] == original[0])
+    and if forest.is_outlet(@places, original) { forest.is_outlet(@places, unit) }
+}
+
+spec fn Folder.is_among(self, group: [Unit], units: [Unit]) -> Bool {
+  every unit in group {
+    any original in units { @stands_for(unit, original) }
+  }
 }
 
 spec fn Folder.is_sharing_out(self, groups: [List<Unit>], loose: [Unit], units: [Unit]) -> Bool {
-  is_among(loose, units) and every group in groups { @is_alike(group) and is_among(group, units) }
+  @is_among(loose, units) and every group in groups { @is_alike(group) and @is_among(group, units) }
 }
 
 spec fn Folder.has_keys(self, unit: [Size], keys: [FanKey]) -> Bool {
