@@ -1110,3 +1110,20 @@ test "similar loops are folded, however their names sort" with scenarios {
       == ["20: 10 × /*, 10 loops of 2 hops"]
   })
 }
+
+fn pages(paths: [Text]) -> List<Text> { paths.map(path => "http://a.org{path},2010-01-01,200,") }
+
+test "folders whose names differ by an escaped letter aren't folded" with scenarios {
+  with_tool(() => {
+    expect cards_in_2012(pages("бвгде".char_list().map(letter => "/{letter}/index.html")))
+      == List.filled_by(5, i => "1: /%D0%B{i + 1}/index.html, 200 · 2010-01-01")
+  })
+}
+
+test "but those that differ by a number after an escape are" with scenarios {
+  folder = each("б", "box%20")
+  with_tool(() => {
+    expect cards_in_2012(pages(List.filled_by(5, i => "/{folder}{i + 1}/a.html")))
+      == ["5: 5 × /*/a.html, 200 · 2010-01-01"]
+  })
+}
