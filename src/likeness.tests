@@ -15,6 +15,43 @@ test "others share only a section or a site" {
   expect closest("/", "/blog/") == :same_site
 }
 
+// A part of a name. A stray percent sign has no two hex digits after it.
+type Part = letter | escape(u8) | number(u16) | stray_percent | stray_percent_and_digit
+
+fn Part.written(self) -> Text {
+  match self {
+    :letter => "x"
+    :escape(byte) => "%{byte.hex(2).upper_ascii()}"
+    :number(value) => "{value}"
+    :stray_percent => "%x"
+    :stray_percent_and_digit => "%5x"
+  }
+}
+
+test "a name stays alike just when a number is changed for a number" (
+  before: List<Part>,
+  after: List<Part>,
+  bytes: (u8, u8),
+  numbers: (u16, u16),
+) {
+  (start, end) = each(("/", "/a.html"), ("/a.", ""), ("/", "?id=1"))
+  parts: List<Part> = [:escape(bytes.0), :escape(bytes.1), :number(numbers.0), :number(numbers.1)]
+  paths =
+    parts.map(part => start + (before + [part] + after).map(one => one.written()).join("") + end)
+  expect closest(paths[2], paths[3]) == :same_folder
+  expect closest(paths[0], paths[2]) != :same_folder
+  expect (closest(paths[0], paths[1]) == :same_folder) == (bytes.0 == bytes.1)
+  if end == "/a.html" and bytes.0 != bytes.1 { expect closest(paths[0], paths[1]) == :same_site }
+}
+
+test "every escape is a character of its own" {
+  way = each(Likeness.same_folder, Likeness.same_section)
+  keys = List.filled_by(256, byte => way.key("http://a.org/{Part.escape(u8(byte)).written()}/x"))
+  expect Set.of(keys).size == 256
+}
+
+expect closest("/50%1x/a", "/50%2x/a") == :same_folder
+
 test "different sites are never alike" {
   way = each(Likeness.all)
   expect way.key("http://a.org/x") != way.key(each("https://a.org/x", "http://b.org/x", "mailto:x"))
