@@ -51,7 +51,7 @@ None.
 - A quoted cell may have several lines, but it's refused if its pieces, between commas or line breaks, include two of these: a whole address, a timestamp and a status. Two stray quotes would otherwise hide the rows between them. A url or a redirect's location can't have several lines.
 - Times are compared to the microsecond, and a leap second counts as the last instant of its day.
 - A hop to an address with no capture by that day is never marked.
-- Addresses are similar if they're on one site and have the same folder and file type, or the same path and a query, whatever their numbers. While more than 8 are left unfolded in one place, those in the same top folder are folded too, and then those on the same site.
+- Addresses are similar if they're on one site and have the same folder and file type, or the same path and a query, whatever their numbers. The two digits of an escape aren't a number, but digits after it are. While more than 8 are left unfolded in one place, those in the same top folder are folded too, and then those on the same site.
 - The addresses in a fan share their fate, status and mark, and any reason for being unknown. A named page with a 2xx or 304 status reads like "200 error page", and is only folded with others that read the same. An address that 10 or more others drain through is never put in a fan, though it may be in a chain. All that are in a loop, or enter it, drain through each of its members.
 - Similar ends, and similar loops, are folded into one tree. Loops are similar if they match hop by hop, starting from some member of each. A branch that points at a fan forwards to one of its addresses, and its tooltip and `--list` say which.
 - Similar addresses that forward to each other in single file are folded into a chain, unless they're in a loop.

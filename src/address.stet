@@ -65,12 +65,17 @@ fn is_default_port(scheme: Str, port: Int) -> Bool {
 }
 
 // A percent sign without two hex digits after it isn't an escape.
+pub fn completes_escape(after_sign: Str) -> Bool {
+  digits = after_sign.first_bytes(2)
+  digits.size == 2 and digits.parse_digits(16) is not none
+}
+
 fn with_upper_escapes(text: Str) -> Text {
   (head, some(rest)) = text.cut('%') else return text
   var out = "{head}"
   for piece in rest.split('%') {
     digits = piece.first_bytes(2)
-    is_escape = digits.size == 2 and digits.parse_digits(16) is not none
+    is_escape = completes_escape(piece)
     out.add("%{if is_escape { digits.upper_ascii() } else { digits }}{piece[digits.size..]}")
   }
 

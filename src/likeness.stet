@@ -1,4 +1,5 @@
 // Says which addresses are similar, and names a group of them.
+import ./address { completes_escape }
 
 // From the closest to the loosest.
 pub type Likeness = same_folder | same_section | same_site
@@ -40,10 +41,13 @@ fn folder_and_type(path: Str) -> Text {
   without_numbers("{folder}/*{ending}")
 }
 
+// The two digits of an escape stand for a character, so they aren't a number. An address is ASCII.
 fn without_numbers(text: Str) -> Text {
-  var out = ""
-  for c in text.chars {
-    if not c.is_digit() { out.push_char(c) } else if not out.ends_with("#") { out.push('#') }
+  var out = "", escape_end = 0
+  for at, byte in text.bytes {
+    if byte == '%' and completes_escape(text[at + 1..]) { escape_end = at + 3 }
+    is_number = byte.is_digit() and at >= escape_end
+    if not is_number { out.push(byte) } else if not out.ends_with("#") { out.push('#') }
   }
 
   out
