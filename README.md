@@ -75,8 +75,13 @@ The URL has to be a whole address, and its spellings are merged as usual. It's n
 ### Limits
 - **A digest covers only the body, so a revisit can hide a changed status or location.** If a redirect changed its target and kept its body, a revisit with no status shows the old target.
 - **A cookie set by way of a second address can still look like a loop,** as when `/x` forwards to `/cookie`, which forwards back, and `/x` then answers with 200 in the same second. So can a redirect to itself that's stamped a second later than its page.
+- **A revisit with no status has its own location ignored,** even if that differs from its original's.
 - **Digests are compared as written.** `sha1:3I42` isn't `3I42`, and a missing one matches nothing. A CSV row has none, so it's never an original.
 - **Only some spellings are merged.** The case of a scheme, a host's ASCII letters or an escape's digits makes no difference, nor does a default port, a fragment or a `.` or `..` segment. The default ports are 80 for `http`, 443 for `https` and 21 for `ftp`, and there are no others. `/café` is `/caf%c3%a9`. But `%7E` isn't `~`, `\` isn't `/`, and `münchen.de`, `MÜNCHEN.de` and `xn--mnchen-3ya.de` are three hosts. So a redirect can end at "never captured" when its page was captured under one of those other spellings.
+- **A named error page can stay unknown with no message,** as when it's only a redirect's target, or uses a revisit with no original. Those that end there then stay unknown too.
+- **A file that's cut short may be accepted.** Its missing rows aren't noticed, and a location that's cut from `/gone` to `/` is followed as it stands.
+- **A captured file with no status is set aside,** as an FTP download may be. A redirect to it then ends at "never captured", and the only hint is the count of rows set aside.
+- **A 429 counts as a dead end,** like any status from 400 up, though it only says that the crawler asked too fast.
 - **Stray quotes are found by a guess.** Two of them make one cell of all the rows between them, which looks like a note of several lines. Such a cell is refused if its pieces, between commas or line breaks, include two of these: a whole address, a timestamp and a status. That refuses a real note with an address and a date on lines of their own. It misses a row hidden in an ignored column if two of its url, timestamp and status are bad.
 
 ## What's proved, and what isn't
@@ -84,7 +89,7 @@ The URL has to be a whole address, and its spellings are merged as usual. It's n
 Proved, for any run that finishes:
 - **No row is lost.** In a file that's accepted, the captures and any CDX rows set aside add up to the number of rows, leaving out headers and blank lines. A row that's found to be bad is never skipped.
 - **A revisit borrows just its original's status and location,** so never from a later capture, another address or another digest. Borrowing changes no other capture.
-- **Each address uses its latest capture on or before the day.** Of several at one instant, it uses the last row. But it uses a redirect to itself only if that instant has no page, error or other redirect, apart from corrections. It uses a correction only if that instant has nothing better, and a revisit with no original only if it has nothing else. A revisit's original is chosen in the same way.
+- **Each address uses its latest capture on or before the day.** Of several at one instant, it uses the last row. But it uses a redirect to itself only if that instant has no page, no error and no other kind of redirect but a correction. It uses a correction only if that instant has nothing better, and a revisit with no original only if it has nothing else. A revisit's original is chosen in the same way.
 - **Each address ends where its redirects really lead,** however long the chain is.
 - **Each address has the fate that the table above gives it.** One with no capture by that day is unknown, even if it's named as an error page. So is one that uses a correction, or a revisit with no original.
 - **Naming an error page only changes the fates of addresses that end there.** It never changes where any address ends, or which capture it uses.
