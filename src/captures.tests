@@ -139,7 +139,7 @@ test "a damaged row is refused, or read as it's written" (position: u16, inserte
   check_damage(sound_rows, Int(position) % sound_rows.size, inserted)
 }
 
-test "the same holds for a likely slip at every position" {
+test "a row with a likely slip at any position is refused, or read as it's written" {
   inserted = each("", " ", ",", "\"", "\n", "\r", "\n\n", "#", "-", "+", "0", "3", "9", "x", "é")
   for at in 0..sound_rows.size { check_damage(sound_rows, at, inserted) }
 }
@@ -173,7 +173,7 @@ test "two stray quotes can't hide a row" {
   ) fails BadRow { line: 1, problem: :hidden_row }
 }
 
-test "nor can they hide a row that has a mistake" {
+test "two stray quotes can't hide a row that has a mistake" {
   expect parse_file(
     "url,timestamp,status,location,note\nhttp://a.org/x,2001-02-03,200,,\"\nhttp://a.org/x,2002-02-03 10:00,404,,\""
   ) fails BadRow { line: 2, problem: :hidden_row }

@@ -44,7 +44,7 @@ test "nothing is quoted, and only a space ends a field" {
     == [answer("/%22a,%09b", "2001-02-03", 302)]
 }
 
-test "a bad header is refused, wherever it is" {
+test "a bad CDX header is refused, wherever it is" {
   (letters, problem) = each(
     (each("", "A b s r", "a B s r", "a b S r", "a b s R"), Problem.bad_cdx_header),
     ("a b s r m k {each("a", "b", "s", "r", "m", "k")}", Problem.repeated_letter),
@@ -56,7 +56,7 @@ test "a bad header is refused, wherever it is" {
 
 expect parse_file("\nCDX a b s r digest") fails BadRow { line: 2, problem: :bad_cdx_header }
 
-test "a bad row is refused, with its line" {
+test "a bad CDX row is refused, with its line" {
   (row, problem) = each(
     ("http://a.org/ 20010203000000 - 200", Problem.wrong_field_count),
     ("http://a.org/a b 20010203000000 - 200 -", Problem.wrong_field_count),
@@ -85,7 +85,7 @@ test "a bookkeeping url is set aside, whatever its other fields are" {
   expect parse_rows("http://a.org/{scheme} 20010203000000 - 301 {scheme}x").set_aside == 0
 }
 
-test "so is a row with no status that isn't a revisit" {
+test "a row with no status is set aside, unless it's a revisit" {
   expect parse_rows("bad never {each("text/html", "-", "WARC/Revisit")} - /x")
     == Contents { set_aside: 1 }
   expect parse_file("CDX a b s r\nhttp://a.org/ 20010203000000 - -") == Contents { set_aside: 1 }

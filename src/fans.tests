@@ -48,7 +48,7 @@ test "an address that drains ten others keeps its name" {
     == ["/new/hub 1, /x/* 10", "/new/* 3, /old/* 3"]
 }
 
-test "so does a loop's member, since all that enter the loop drain through it" {
+test "a loop's member keeps its name if ten others are in the loop or enter it" {
   loops = redirects(3, "/x/N", "/y/N") + redirects(3, "/y/N", "/x/N")
   all = loops + redirects(9, "/in/N", "/x/0") + redirects(9, "/on/N", "/y/0")
   expect outline(all)[0] == "/x/0 1, /y/0 1, /in/* 9, /on/* 9"
@@ -135,7 +135,7 @@ test "each address is drawn once, with its own fate, mark and target" (samples: 
   }
 }
 
-test "the same holds when every address has been captured" (
+test "the trees are true to a site whose every address has been captured" (
   replies: [(helpers.Year, helpers.Reply); 24],
 ) {
   var all = List<Capture>()
@@ -143,7 +143,7 @@ test "the same holds when every address has been captured" (
   check_trees(all, date("2006-01-01"), Rules { fan_size: 2, gap_years: 3 })
 }
 
-test "the same holds when whole folders have moved" (site: Site) {
+test "the trees are true to a site whose folders have moved as a whole" (site: Site) {
   for size in 2..=3 {
     check_trees(site.captures(), date("2005-06-01"), Rules { fan_size: size, gap_years: size - 1 })
   }
@@ -151,7 +151,9 @@ test "the same holds when whole folders have moved" (site: Site) {
 
 type Entering = Int where 0 <= it <= 6
 
-test "the same holds for similar loops, which fold unless they're busy" (entering: [Entering; 3]) {
+test "the trees are true to similar loops, which fold unless they're busy" (
+  entering: [Entering; 3],
+) {
   for size in 1..=12 {
     var all = List<Capture>()
     for at in 0..size {

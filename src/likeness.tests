@@ -8,7 +8,7 @@ test "files of one type in one folder are closest, whatever their numbers" {
   expect closest("/show.php?id=1", "/show.php?page=/a/b") == :same_folder
 }
 
-test "others share only a section or a site" {
+test "files of different types or folders share only a section or a site" {
   expect closest("/news/a.html", "/news/a.pdf") == :same_section
   expect closest("/news/a/index.html", "/news/b/index.html") == :same_section
   expect closest("/news/a.html", "/shop/a.html") == :same_site

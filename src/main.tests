@@ -35,7 +35,7 @@ fn refusal(exit_code: u8, message: Str) -> CommandResult {
   CommandResult { exit_code, stderr: "basins: {message}\n" }
 }
 
-test "the table is printed or saved, from a file or standard input" with scenarios {
+test "the list is printed or saved, from a file or standard input" with scenarios {
   with_tool(() => {
     expect run_command("in --on 2005-01-01 --list") == CommandResult { stdout: site_table }
     expect run_command("- --on 2005-01-01 --list -o out", input: site) == CommandResult {}
@@ -77,8 +77,10 @@ test "a byte that isn't UTF-8 is reported with its line" with scenarios {
   })
 }
 
-test "so is the first of them, whatever is around it" (lines: List<Text>, after: List<u8>)
-    with scenarios {
+test "the first byte that isn't UTF-8 is reported, whatever is around it" (
+  lines: List<Text>,
+  after: List<u8>,
+) with scenarios {
   // A Latin-1 letter, a character that's cut off by its line's end, and half of a surrogate pair.
   bad = each(
     concat([[u8(0xe9)], ","]),
@@ -136,7 +138,7 @@ fn expect_to_keep(contents: [u8], command: Str, input: Str = site) {
   expect read_file_bytes("kept") == contents
 }
 
-test "nor are captures that can't be read as they stand, or any other file" with scenarios {
+test "-o keeps a file of notes, and captures that can't be read as they stand" with scenarios {
   row = "http://a.org/x 20100101000000 text/html 200 AAA -\n"
   contents = each(
     gzip.compress(" CDX a b m s k r\n{row}"),
@@ -150,7 +152,7 @@ test "nor are captures that can't be read as they stand, or any other file" with
   with_tool(() => expect_to_keep(contents, each("-", "in --list"), " CDX a b m s k r\n{row}"))
 }
 
-test "an empty file, a picture or a list is replaced by either" with scenarios {
+test "-o replaces an empty file, a picture or a list" with scenarios {
   command = "in --on 2005-01-01{each("", " --list")}"
   with_tool(() => {
     for contents in [run_command("in --on 2005-01-01").stdout, site_table, ""] {
@@ -179,7 +181,8 @@ table Scrap  | written: Str {
 
 type Scraps = List<Scrap> where it.size <= 3
 
-test "no other file is ever changed" (scraps: Scraps, rest: List<u8>) with scenarios {
+test "-o changes no file but an empty one, a picture or a list" (scraps: Scraps, rest: List<u8>)
+    with scenarios {
   start = scraps.map(scrap => scrap.written).join("")
   with_tool(() => {
     for contents in [concat([start]), concat([start, rest])] {
@@ -196,7 +199,7 @@ test "no other file is ever changed" (scraps: Scraps, rest: List<u8>) with scena
 }
 
 // As in `crawl | tee kept | basins - -o kept`.
-test "nor is one that's filled while the captures are being read" with scenarios {
+test "-o keeps a file that's filled while the captures are being read" with scenarios {
   with_tool(() => {
     if each(true, false) { write_file("kept", "") }
     tool = start_command("- --on 2005-01-01 -o kept")
@@ -301,7 +304,7 @@ test "a broken location leads to an unknown, with a warning" with scenarios {
   })
 }
 
-test "it's reported and counted even if its capture isn't used" with scenarios {
+test "a broken location is reported and counted even if its capture isn't used" with scenarios {
   with_tool(() => {
     expect list_in_2012([
       "http://a.org/b,2010-03-01,200,",
@@ -317,7 +320,7 @@ test "it's reported and counted even if its capture isn't used" with scenarios {
   })
 }
 
-test "a location with a line break still stops the run" with scenarios {
+test "a location with a line break stops the run" with scenarios {
   with_tool(() => {
     expect list_in_2012(["http://a.org/x,2010-03-01,301,\"/b\n/c\""])
       == refusal(1, "line 2: the location isn't an address")
@@ -422,15 +425,17 @@ fn check_visits(visits: [Visit], day: Date) {
 }
 
 // Each case has a dozen rows or more, so that most addresses have captures to choose among.
-test "every column matches the model on every day" (dozen: [Visit; 12], more: List<Visit>)
-    with scenarios {
+test "every column of the list matches the model on every day" (
+  dozen: [Visit; 12],
+  more: List<Visit>,
+) with scenarios {
   visits = dozen[..] + more
   with_tool(() => {
     for day in Date.all { check_visits(visits, day) }
   })
 }
 
-test "so it does when spellings of one address redirect to each other at one instant" (
+test "the list matches the model when an address's spellings redirect to each other at once" (
   address: Address,
   drawn: [Visit; 4],
 ) with scenarios {
@@ -724,7 +729,7 @@ test "a revisit with no original is unknown, and is counted whatever its date" w
   })
 }
 
-test "a correction or a broken location carries over, with no second warning" with scenarios {
+test "a revisit borrows a correction or a broken location, with no second warning" with scenarios {
   with_tool(() => {
     write_lines("a.cdx", [
       " CDX a b m s k r",
@@ -797,7 +802,7 @@ test "a redirect to itself gives way to a page, an error or a redirect of the sa
   })
 }
 
-test "it beats earlier captures, corrections and lone revisits, and other ties go by row"
+test "a redirect to itself beats earlier captures, corrections and revisits with no original"
     with scenarios {
   with_tool(() => {
     write_lines("a.cdx", [
@@ -828,7 +833,8 @@ test "it beats earlier captures, corrections and lone revisits, and other ties g
   })
 }
 
-test "it gives way as an original too, and so does a revisit that borrows it" with scenarios {
+test "a redirect to itself gives way as an original, and so does a revisit that borrows it"
+    with scenarios {
   with_tool(() => {
     write_lines("a.cdx", [
       " CDX a b m s k r",
@@ -987,7 +993,7 @@ test "an error page that isn't a whole address is refused before any row is read
   })
 }
 
-test "so is one that isn't UTF-8" with scenarios {
+test "an error page that isn't UTF-8 is refused" with scenarios {
   url = system.decode_file_name(concat(["http://a.org/caf", [u8(0xe9)]]))
   with_tool(() => {
     expect run_command("in --on 2012-01-01 --error-page {url}") == refusal(
@@ -1023,7 +1029,7 @@ test "an error page that isn't in the files is reported, and changes nothing" wi
   })
 }
 
-test "an address is in the files on every day, even if it's only a target" with scenarios {
+test "an error page is in the files on every day, even if it's only a target" with scenarios {
   command = "in --on {each("2000-01-01", "2002-01-01")}{each("", " --list")}"
   with_tool(() => {
     expect run_command(command + naming(["http://a.org/new", "http://a.org/nowhere"]))
@@ -1120,7 +1126,7 @@ test "folders whose names differ by an escaped letter aren't folded" with scenar
   })
 }
 
-test "but those that differ by a number after an escape are" with scenarios {
+test "folders whose names differ by a number after an escape are folded" with scenarios {
   folder = each("б", "box%20")
   with_tool(() => {
     expect cards_in_2012(pages(List.filled_by(5, i => "/{folder}{i + 1}/a.html")))

@@ -208,7 +208,7 @@ test "a moved site reads back with each address, count, line and mark in its pla
   }
 }
 
-test "so do scattered redirects" (
+test "scattered redirects read back from the picture as they were captured" (
   targets: [helpers.Page; 24],
   changes: List<Sample>,
   years: [Year; 24],
@@ -228,7 +228,7 @@ test "so do scattered redirects" (
   }
 }
 
-test "so does a site with error pages, whichever of its addresses are named" (
+test "a site reads back from the picture, whichever of its addresses are error pages" (
   site: Site,
   is_named: [Bool; 24],
 ) {
@@ -246,7 +246,7 @@ test "so does a site with error pages, whichever of its addresses are named" (
   }.check_picture()
 }
 
-test "so does every small ring, alone or folded, whichever of its members are old" {
+test "every small ring reads back, alone or folded, whichever of its members are old" {
   (size, copies) = (each(1..=5), each(1..=2))
   old_members = each(0..1 << size)
   var all = List<Capture>()
@@ -283,7 +283,7 @@ fn check_legend_fits(gap_years: fans.GapYears) {
 
 test "the legend isn't cut off" { check_legend_fits(10) }
 
-test "nor is it with any number of years" (gap_years: fans.GapYears) {
+test "the legend isn't cut off with any number of years" (gap_years: fans.GapYears) {
   check_legend_fits(gap_years)
 }
 
