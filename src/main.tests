@@ -8,6 +8,8 @@ import ./model { Address, Date, Spelling, Visit, check_list }
 import ./reading
 
 const header = "url,timestamp,status,location\n"
+const list_header = "url,fate,ends_at,captured,status,location,years_apart"
+const broken_warning = "the location isn't an address, so it leads to an unknown"
 
 const site = """
   url,timestamp,status,location
@@ -16,8 +18,8 @@ const site = """
   http://a.org/lost,2004-02-03,302,/nowhere
   """
 
-const site_table = """
-  url,fate,ends_at,captured,status,location,years_apart
+const site_list = """
+  {list_header}
   http://a.org/lost,unknown,http://a.org/nowhere,2004-02-03,302,http://a.org/nowhere,
   http://a.org/new,page,http://a.org/new,2004-02-03,200,,
   http://a.org/nowhere,unknown,http://a.org/nowhere,,,,
@@ -35,11 +37,36 @@ fn refusal(exit_code: u8, message: Str) -> CommandResult {
   CommandResult { exit_code, stderr: "basins: {message}\n" }
 }
 
+fn write_lines(name: Str, lines: [Str]) { write_file(name, "{lines.join("\n")}\n") }
+
+fn naming(error_pages: [Str]) -> Text { error_pages.map(url => " --error-page {url}").join("") }
+
+// Pipes the rows in as a CSV file, whose header is line 1.
+fn run_on(rows: [Str], options: Str) -> CommandResult {
+  run_command("- {options}", input: "{header}{rows.join("\n")}\n")
+}
+
+fn list_of(rows: [Str], day: Str = "2012-06-30", error_pages: [Str] = []) -> CommandResult {
+  run_on(rows, "--on {day} --list{naming(error_pages)}")
+}
+
+fn warnings(lines: [Int]) -> Text {
+  lines.map(line => "basins: line {line}: {broken_warning}\n").join("")
+}
+
+// A run that prints these rows of the list, and on standard error its warnings and then its notes.
+fn listed(rows: [Str], broken_lines: [Int] = [], notes: [Str] = []) -> CommandResult {
+  CommandResult {
+    stdout: "{list_header}\n{rows.join("\n")}\n",
+    stderr: warnings(broken_lines) + notes.map(note => "basins: {note}\n").join(""),
+  }
+}
+
 test "the list is printed or saved, from a file or standard input" with scenarios {
   with_tool(() => {
-    expect run_command("in --on 2005-01-01 --list") == CommandResult { stdout: site_table }
+    expect run_command("in --on 2005-01-01 --list") == CommandResult { stdout: site_list }
     expect run_command("- --on 2005-01-01 --list -o out", input: site) == CommandResult {}
-    expect read_file("out") == site_table
+    expect read_file("out") == site_list
   })
 }
 
@@ -109,6 +136,13 @@ test "bad arguments are refused, and the captures are never overwritten" with sc
   })
 }
 
+fn expect_to_keep(contents: [u8], command: Str, input: Str = site) {
+  write_file("kept", contents)
+  expect run_command("{command} --on 2012-06-30 -o kept", input: input)
+    == refusal(2, overwrite_message)
+  expect read_file_bytes("kept") == contents
+}
+
 test "a file of captures is never overwritten, however the input arrives" with scenarios {
   kept = each(
     site,
@@ -123,19 +157,9 @@ test "a file of captures is never overwritten, however the input arrives" with s
   with_tool(() => {
     // The second ending isn't UTF-8, as in a file that's converted on its way in.
     for contents in [concat([kept]), concat([kept, [u8(0xe9)]])] {
-      write_file("kept", contents)
-      expect run_command("{source} --on 2005-01-01 -o kept{format}", input: site)
-        == refusal(2, overwrite_message)
-      expect read_file_bytes("kept") == contents
+      expect_to_keep(contents, "{source}{format}")
     }
   })
-}
-
-fn expect_to_keep(contents: [u8], command: Str, input: Str = site) {
-  write_file("kept", contents)
-  expect run_command("{command} --on 2012-06-30 -o kept", input: input)
-    == refusal(2, overwrite_message)
-  expect read_file_bytes("kept") == contents
 }
 
 test "-o keeps a file of notes, and captures that can't be read as they stand" with scenarios {
@@ -155,15 +179,13 @@ test "-o keeps a file of notes, and captures that can't be read as they stand" w
 test "-o replaces an empty file, a picture or a list" with scenarios {
   command = "in --on 2005-01-01{each("", " --list")}"
   with_tool(() => {
-    for contents in [run_command("in --on 2005-01-01").stdout, site_table, ""] {
+    for contents in [run_command("in --on 2005-01-01").stdout, site_list, ""] {
       write_file("out", contents)
       expect run_command("{command} -o out") == CommandResult {}
       expect read_file("out") == run_command(command).stdout
     }
   })
 }
-
-const list_header = "url,fate,ends_at,captured,status,location,years_apart"
 
 // A file is drawn as a few of these and then any bytes, so that many only just miss.
 table Scrap  | written: Str {
@@ -190,7 +212,7 @@ test "-o changes no file but an empty one, a picture or a list" (scraps: Scraps,
       if text == "" or text.starts_with("<svg") or text.lines().first() == list_header {
         write_file("out", contents)
         expect run_command("in --on 2005-01-01 --list -o out") == CommandResult {}
-        expect read_file("out") == site_table
+        expect read_file("out") == site_list
       } else {
         expect_to_keep(contents, "in")
       }
@@ -216,26 +238,9 @@ test "whatever fails, the saved file is whole or absent" with scenarios {
   with_tool(() => check_all_or_nothing("in --on 2005-01-01 -o out"))
 }
 
-fn list_in_2012(rows: [Str]) -> CommandResult {
-  run_command("- --on 2012-06-30 --list", input: "{header}{rows.join("\n")}\n")
-}
-
-fn warnings(lines: [Int]) -> Text {
-  lines
-    .map(line => "basins: line {line}: the location isn't an address, so it leads to an unknown\n")
-    .join("")
-}
-
-fn listed(rows: [Str], broken_lines: [Int] = [], notes: [Str] = []) -> CommandResult {
-  CommandResult {
-    stdout: "url,fate,ends_at,captured,status,location,years_apart\n{rows.join("\n")}\n",
-    stderr: warnings(broken_lines) + notes.map(note => "basins: {note}\n").join(""),
-  }
-}
-
 test "a correction gives way to a page of the same instant" with scenarios {
   with_tool(() => {
-    expect list_in_2012([
+    expect list_of([
       "http://a.org/y,2010-03-01,200,",
       "http://a.org:80/y,2010-03-01,301,http://a.org/y",
       "http://a.org/old,2007-01-01,301,/y",
@@ -249,7 +254,7 @@ test "a correction gives way to a page of the same instant" with scenarios {
 
 test "an address whose latest capture is a correction is unknown" with scenarios {
   with_tool(() => {
-    expect list_in_2012([
+    expect list_of([
       "http://a.org/y,2005-03-01,404,",
       "http://A.org/y,2011-03-01,301,http://a.org/y",
       "http://a.org/old,2008-03-01,302,/y",
@@ -266,7 +271,7 @@ test "an address whose latest capture is a correction is unknown" with scenarios
 
 test "a redirect to the same spelling is a loop, unless a page ties with it" with scenarios {
   with_tool(() => {
-    expect list_in_2012([
+    expect list_of([
       "http://a.org/a,2010-03-01,301,http://a.org/a",
       "http://A.org:80/b,2010-03-01,301,/b",
       "http://a.org/c,2010-03-01,302,./c#top",
@@ -285,7 +290,7 @@ test "a redirect to the same spelling is a loop, unless a page ties with it" wit
 
 test "a broken location leads to an unknown, with a warning" with scenarios {
   with_tool(() => {
-    expect list_in_2012([
+    expect list_of([
       "http://a.org/b,2010-03-01,200,",
       "http://a.org/x,2009-03-01,200,",
       "http://a.org/x,2010-03-01,301,http:/b",
@@ -306,7 +311,7 @@ test "a broken location leads to an unknown, with a warning" with scenarios {
 
 test "a broken location is reported and counted even if its capture isn't used" with scenarios {
   with_tool(() => {
-    expect list_in_2012([
+    expect list_of([
       "http://a.org/b,2010-03-01,200,",
       "http://a.org/late,2015-03-01,301,http://",
     ])
@@ -322,14 +327,14 @@ test "a broken location is reported and counted even if its capture isn't used" 
 
 test "a location with a line break stops the run" with scenarios {
   with_tool(() => {
-    expect list_in_2012(["http://a.org/x,2010-03-01,301,\"/b\n/c\""])
+    expect list_of(["http://a.org/x,2010-03-01,301,\"/b\n/c\""])
       == refusal(1, "line 2: the location isn't an address")
   })
 }
 
 test "the case of an escape's digits makes no difference" with scenarios {
   with_tool(() => {
-    expect list_in_2012([
+    expect list_of([
       "http://a.org/café,2010-03-01,200,",
       "http://a.org/old,2010-03-01,301,/caf%c3%a9",
       "http://a.org/s?q=%2f&n=5%a,2010-03-01,404,",
@@ -352,7 +357,7 @@ test "the case of an escape's digits makes no difference" with scenarios {
 
 test "FTP's default port makes no difference" with scenarios {
   with_tool(() => {
-    expect list_in_2012([
+    expect list_of([
       "ftp://a.org/f.zip,2010-01-01,226,",
       "http://a.org/get,2010-01-01,302,ftp://a.org:21/f.zip",
       "FTP://a.org:21/g.zip,2010-01-01,550,",
@@ -417,11 +422,12 @@ test "each address's fate matches a simple model" (rows: List<Row>, day: Day) wi
   })
 }
 
-fn check_visits(visits: [Visit], day: Date) {
+// `urls` are spellings of the `error_pages`.
+fn check_visits(visits: [Visit], day: Date, error_pages: [Address] = [], urls: [Str] = []) {
   input = header + visits.map(visit => visit.line()).join("")
-  result = run_command("- --on {day.written} --list", input: input)
+  result = run_command("- --on {day.written} --list{naming(urls)}", input: input)
   expect result.exit_code == 0 and result.stderr == warnings(model.broken_lines(visits))
-  check_list(result.stdout, visits, day)
+  check_list(result.stdout, visits, day, error_pages)
 }
 
 // Each case has a dozen rows or more, so that most addresses have captures to choose among.
@@ -469,7 +475,7 @@ test "a redirect to itself is a loop just when the two texts are the same" with 
     ("http://a.org/y?é", "?%C3%A9", "unknown"),
   )
   with_tool(() => {
-    [_, only] = csv.rows(list_in_2012(["{written},2010-03-01,301,{location}"]).stdout, ',')
+    [_, only] = csv.rows(list_of(["{written},2010-03-01,301,{location}"]).stdout, ',')
       else panic("there isn't just one address")
     expect only[1] == fate
   })
@@ -479,7 +485,7 @@ test "a location of one line is followed or reported, and never stops the run" (
     with scenarios {
   location = "{each("/b", "//", "http:", "1:")}{rest}x"
   with_tool(() => {
-    result = list_in_2012(["https://b.org/own,2010-03-01,301,\"{location.replace("\"", "\"\"")}\""])
+    result = list_of(["https://b.org/own,2010-03-01,301,\"{location.replace("\"", "\"\"")}\""])
     if location.has('\n') or location.has('\r') {
       expect result.exit_code == 1 and result.stdout == "" and result.stderr.lines().size == 1
       return
@@ -539,8 +545,6 @@ test "the picture says why each address is unknown, even in a fan" (mysteries: [
   })
 }
 
-const broken_warning = "the location isn't an address, so it leads to an unknown"
-
 test "the rows of several files count as one file's, in the order given" with scenarios {
   with_tool(() => {
     write_file("gone", "{header}http://a.org/x,2010-01-01,404,")
@@ -576,8 +580,6 @@ test "with several files, each message about a line names its file as given" wit
     }
   })
 }
-
-fn write_lines(name: Str, lines: [Str]) { write_file(name, "{lines.join("\n")}\n") }
 
 test "a CDX file is read by its latest header, and its bookkeeping is set aside" with scenarios {
   with_tool(() => {
@@ -624,7 +626,7 @@ test "a CSV file has no bookkeeping, even if its first column is named CDX" with
       "- --on 2012-06-30 --list",
       input: "CDX a,{header},whois://a.org/,2010-01-01,200,",
     ) == listed(["whois://a.org/,page,whois://a.org/,2010-01-01,200,,"])
-    expect list_in_2012(["http://a.org/,2010-01-01,,"])
+    expect list_of(["http://a.org/,2010-01-01,,"])
       == refusal(1, "line 2: the status must be a number from 200 to 599")
   })
 }
@@ -854,7 +856,7 @@ test "a redirect to itself gives way as an original, and so does a revisit that 
 }
 
 table Format | header: Str {
-  csv        | "url,timestamp,status,location\n"
+  csv        | header
   cdx        | " CDX a b s r\n"
 }
 
@@ -886,32 +888,22 @@ test "the same captures give the same list and picture, as CSV or CDX, in one fi
   })
 }
 
-fn naming(urls: [Str]) -> Text { urls.map(url => " --error-page {url}").join("") }
-
-fn list_with_error_pages(day: Str, urls: [Str], rows: [Str]) -> CommandResult {
-  run_command("- --on {day} --list{naming(urls)}", input: "{header}{rows.join("\n")}\n")
-}
-
 test "an error page is a dead end, and so is every address that ends there" with scenarios {
+  rows = [
+    "http://a.org/older,2005-03-01,301,/old",
+    "http://a.org/old,2010-01-01,302,/sorry",
+    "http://a.org/sorry,2010-02-01,200,",
+    "http://a.org/moved,2010-01-01,301,/new",
+    "http://a.org/new,2010-01-01,200,",
+  ]
   with_tool(() => {
-    expect list_with_error_pages(
-      "2012-01-01",
-      ["http://a.org/sorry"],
-      [
-        "http://a.org/older,2005-03-01,301,/old",
-        "http://a.org/old,2010-01-01,302,/sorry",
-        "http://a.org/sorry,2010-02-01,200,",
-        "http://a.org/moved,2010-01-01,301,/new",
-        "http://a.org/new,2010-01-01,200,",
-      ],
-    )
-      == listed([
-        "http://a.org/moved,page,http://a.org/new,2010-01-01,301,http://a.org/new,0",
-        "http://a.org/new,page,http://a.org/new,2010-01-01,200,,",
-        "http://a.org/old,dead end,http://a.org/sorry,2010-01-01,302,http://a.org/sorry,0",
-        "http://a.org/older,dead end,http://a.org/sorry,2005-03-01,301,http://a.org/old,4",
-        "http://a.org/sorry,dead end,http://a.org/sorry,2010-02-01,200,,",
-      ])
+    expect list_of(rows, "2012-01-01", ["http://a.org/sorry"]) == listed([
+      "http://a.org/moved,page,http://a.org/new,2010-01-01,301,http://a.org/new,0",
+      "http://a.org/new,page,http://a.org/new,2010-01-01,200,,",
+      "http://a.org/old,dead end,http://a.org/sorry,2010-01-01,302,http://a.org/sorry,0",
+      "http://a.org/older,dead end,http://a.org/sorry,2005-03-01,301,http://a.org/old,4",
+      "http://a.org/sorry,dead end,http://a.org/sorry,2010-02-01,200,,",
+    ])
   })
 }
 
@@ -919,21 +911,21 @@ test "an error page's spellings are merged, and it's no pattern" with scenarios 
   urls = [
     "HTTP://A.org:80/sorry#top", "http://a.org/oops", "http://a.org/gone", "http://a.org/oops",
   ]
+  rows = [
+    "http://a.org/sorry,2010-01-01,200,",
+    "http://a.org/sorry?from=1,2010-01-01,200,",
+    "https://a.org/sorry,2010-01-01,200,",
+    "http://a.org/oops,2010-01-01,304,",
+    "http://a.org/gone,2010-01-01,410,",
+  ]
   with_tool(() => {
-    expect list_with_error_pages("2012-01-01", urls, [
-      "http://a.org/sorry,2010-01-01,200,",
-      "http://a.org/sorry?from=1,2010-01-01,200,",
-      "https://a.org/sorry,2010-01-01,200,",
-      "http://a.org/oops,2010-01-01,304,",
-      "http://a.org/gone,2010-01-01,410,",
+    expect list_of(rows, "2012-01-01", urls) == listed([
+      "http://a.org/gone,dead end,http://a.org/gone,2010-01-01,410,,",
+      "http://a.org/oops,dead end,http://a.org/oops,2010-01-01,304,,",
+      "http://a.org/sorry,dead end,http://a.org/sorry,2010-01-01,200,,",
+      "http://a.org/sorry?from=1,page,http://a.org/sorry?from=1,2010-01-01,200,,",
+      "https://a.org/sorry,page,https://a.org/sorry,2010-01-01,200,,",
     ])
-      == listed([
-        "http://a.org/gone,dead end,http://a.org/gone,2010-01-01,410,,",
-        "http://a.org/oops,dead end,http://a.org/oops,2010-01-01,304,,",
-        "http://a.org/sorry,dead end,http://a.org/sorry,2010-01-01,200,,",
-        "http://a.org/sorry?from=1,page,http://a.org/sorry?from=1,2010-01-01,200,,",
-        "https://a.org/sorry,page,https://a.org/sorry,2010-01-01,200,,",
-      ])
   })
 }
 
@@ -945,12 +937,12 @@ test "an error page is followed from the day that it forwards" with scenarios {
     "http://a.org/,2010-03-01,200,",
   ]
   with_tool(() => {
-    expect list_with_error_pages("2011-01-31", ["http://a.org/sorry"], rows) == listed([
+    expect list_of(rows, "2011-01-31", ["http://a.org/sorry"]) == listed([
       "http://a.org/,page,http://a.org/,2010-03-01,200,,",
       "http://a.org/old,dead end,http://a.org/sorry,2010-01-01,302,http://a.org/sorry,0",
       "http://a.org/sorry,dead end,http://a.org/sorry,2010-02-01,200,,",
     ])
-    expect list_with_error_pages("2011-02-01", ["http://a.org/sorry"], rows) == listed([
+    expect list_of(rows, "2011-02-01", ["http://a.org/sorry"]) == listed([
       "http://a.org/,page,http://a.org/,2010-03-01,200,,",
       "http://a.org/old,page,http://a.org/,2010-01-01,302,http://a.org/sorry,1",
       "http://a.org/sorry,page,http://a.org/,2011-02-01,301,http://a.org/,0",
@@ -961,7 +953,7 @@ test "an error page is followed from the day that it forwards" with scenarios {
 test "an error page is followed around a loop" with scenarios {
   rows = ["http://a.org/old,2010-01-01,302,/sorry", "http://a.org/sorry,2010-01-01,302,/sorry"]
   with_tool(() => {
-    expect list_with_error_pages("2012-01-01", ["http://a.org/sorry"], rows) == listed([
+    expect list_of(rows, "2012-01-01", ["http://a.org/sorry"]) == listed([
       "http://a.org/old,loop,http://a.org/sorry,2010-01-01,302,http://a.org/sorry,0",
       "http://a.org/sorry,loop,http://a.org/sorry,2010-01-01,302,http://a.org/sorry,0",
     ])
@@ -988,7 +980,7 @@ test "an error page that isn't a whole address is refused before any row is read
   url = each("/sorry", "//a.org/sorry", "a.org/sorry", "a.org:80/sorry", "http:/sorry", "http://")
   row = each("http://a.org/sorry,2010-01-01,200,", "a bad row")
   with_tool(() => {
-    expect list_with_error_pages("2012-01-01", [url], [row])
+    expect list_of([row], "2012-01-01", [url])
       == refusal(2, "--error-page must be a whole address, such as http://example.org/sorry: {url}")
   })
 }
@@ -1009,20 +1001,15 @@ test "every column matches the model when error pages are named, in any spelling
 ) with scenarios {
   pages = visits[..spellings.size].map(visit => visit.address)
   urls = List.filled_by(pages.size, at => pages[at].spelled(spellings[at]).trim())
-  input = header + visits.map(visit => visit.line()).join("")
   with_tool(() => {
-    for day in Date.all {
-      result = run_command("- --on {day.written} --list{naming(urls)}", input: input)
-      expect result.exit_code == 0 and result.stderr == warnings(model.broken_lines(visits))
-      check_list(result.stdout, visits, day, pages)
-    }
+    for day in Date.all { check_visits(visits, day, pages, urls) }
   })
 }
 
 test "an error page that isn't in the files is reported, and changes nothing" with scenarios {
   rows = ["http://a.org/sorry,2010-01-01,200,"]
   with_tool(() => {
-    expect list_with_error_pages("2012-01-01", ["http://A.org/sory"], rows)
+    expect list_of(rows, "2012-01-01", ["http://A.org/sory"])
       == listed(["http://a.org/sorry,page,http://a.org/sorry,2010-01-01,200,,"], notes: [
         "error page not in the files: http://a.org/sory",
       ])
@@ -1058,7 +1045,7 @@ test "each missing error page is reported once, in the order given, after the co
     command = "a.cdx --on 2012-01-01{naming(urls)}"
     expect run_command("{command} -o out") == CommandResult { stderr: notes }
     expect run_command("{command} -o no/out").stderr.starts_with(notes)
-    expect list_with_error_pages("2012-01-01", urls, ["http://a.org/,2010-01-01,OK,"])
+    expect list_of(["http://a.org/,2010-01-01,OK,"], "2012-01-01", urls)
       == refusal(1, "line 2: the status must be a number from 200 to 599")
   })
 }
@@ -1096,8 +1083,8 @@ test "error pages say so, fold only with each other, and count as dead ends in t
 }
 
 // Each card's count, and the two lines of its heading.
-fn cards_in_2012(rows: [Text]) -> List<Text> {
-  sheet = reading.parse(run_command("- --on 2012-06-30", input: header + rows.join("\n")).stdout)
+fn cards_of(rows: [Text]) -> List<Text> {
+  sheet = reading.parse(run_on(rows.map(row => row[..]), "--on 2012-06-30").stdout)
   reading.basins(sheet).map(basin => "{basin.count}: {basin.title}, {basin.subtitle}")
 }
 
@@ -1110,9 +1097,9 @@ fn login_loops(names: Str) -> List<Text> {
 
 test "similar loops are folded, however their names sort" with scenarios {
   with_tool(() => {
-    expect cards_in_2012(login_loops("about board events faq {each("help", "news")}"))
+    expect cards_of(login_loops("about board events faq {each("help", "news")}"))
       == ["10: 5 × /*, 5 loops of 2 hops"]
-    expect cards_in_2012(login_loops("about board events faq news help press shop staff visit"))
+    expect cards_of(login_loops("about board events faq news help press shop staff visit"))
       == ["20: 10 × /*, 10 loops of 2 hops"]
   })
 }
@@ -1121,7 +1108,7 @@ fn pages(paths: [Text]) -> List<Text> { paths.map(path => "http://a.org{path},20
 
 test "folders whose names differ by an escaped letter aren't folded" with scenarios {
   with_tool(() => {
-    expect cards_in_2012(pages("бвгде".char_list().map(letter => "/{letter}/index.html")))
+    expect cards_of(pages("бвгде".char_list().map(letter => "/{letter}/index.html")))
       == List.filled_by(5, i => "1: /%D0%B{i + 1}/index.html, 200 · 2010-01-01")
   })
 }
@@ -1129,7 +1116,7 @@ test "folders whose names differ by an escaped letter aren't folded" with scenar
 test "folders whose names differ by a number after an escape are folded" with scenarios {
   folder = each("б", "box%20")
   with_tool(() => {
-    expect cards_in_2012(pages(List.filled_by(5, i => "/{folder}{i + 1}/a.html")))
+    expect cards_of(pages(List.filled_by(5, i => "/{folder}{i + 1}/a.html")))
       == ["5: 5 × /*/a.html, 200 · 2010-01-01"]
   })
 }
