@@ -1,24 +1,21 @@
-// These tests run the real main on a simulated machine.
-import gzip
-import server/scenarios {
-  CommandResult, check_all_or_nothing, read_file, read_file_bytes, run_command, start_command,
-  write_file,
-}
+// These tests run the real main on a simulated machine. So do those in command/, which has a file
+// for each subject, and shares the helpers here.
+import server/scenarios { CommandResult, read_file, run_command, write_file }
 import ./model { Address, Date, Spelling, Visit, check_list }
 import ./reading
 
-const header = "url,timestamp,status,location\n"
-const list_header = "url,fate,ends_at,captured,status,location,years_apart"
-const broken_warning = "the location isn't an address, so it leads to an unknown"
+pub const header = "url,timestamp,status,location\n"
+pub const list_header = "url,fate,ends_at,captured,status,location,years_apart"
+pub const broken_warning = "the location isn't an address, so it leads to an unknown"
 
-const site = """
+pub const site = """
   url,timestamp,status,location
   http://a.org/old,2001-02-03,301,/new
   http://a.org/new,2004-02-03,200,
   http://a.org/lost,2004-02-03,302,/nowhere
   """
 
-const site_list = """
+pub const site_list = """
   {list_header}
   http://a.org/lost,unknown,http://a.org/nowhere,2004-02-03,302,http://a.org/nowhere,
   http://a.org/new,page,http://a.org/new,2004-02-03,200,,
@@ -27,17 +24,15 @@ const site_list = """
 
   """
 
-const overwrite_message = "--out would overwrite a file that isn't a picture or a list"
-
-fn with_tool(scene: fn()) {
+pub fn with_tool(scene: fn()) {
   scenarios.run(main, autostart: false, files: [("in", site)], scene)
 }
 
-fn refusal(exit_code: u8, message: Str) -> CommandResult {
+pub fn refusal(exit_code: u8, message: Str) -> CommandResult {
   CommandResult { exit_code, stderr: "basins: {message}\n" }
 }
 
-fn write_lines(name: Str, lines: [Str]) { write_file(name, "{lines.join("\n")}\n") }
+pub fn write_lines(name: Str, lines: [Str]) { write_file(name, "{lines.join("\n")}\n") }
 
 fn naming(error_pages: [Str]) -> Text { error_pages.map(url => " --error-page {url}").join("") }
 
@@ -46,7 +41,7 @@ fn run_on(rows: [Str], options: Str) -> CommandResult {
   run_command("- {options}", input: "{header}{rows.join("\n")}\n")
 }
 
-fn list_of(rows: [Str], day: Str = "2012-06-30", error_pages: [Str] = []) -> CommandResult {
+pub fn list_of(rows: [Str], day: Str = "2012-06-30", error_pages: [Str] = []) -> CommandResult {
   run_on(rows, "--on {day} --list{naming(error_pages)}")
 }
 
@@ -55,7 +50,7 @@ fn warnings(lines: [Int]) -> Text {
 }
 
 // A run that prints these rows of the list, and on standard error its warnings and then its notes.
-fn listed(rows: [Str], broken_lines: [Int] = [], notes: [Str] = []) -> CommandResult {
+pub fn listed(rows: [Str], broken_lines: [Int] = [], notes: [Str] = []) -> CommandResult {
   CommandResult {
     stdout: "{list_header}\n{rows.join("\n")}\n",
     stderr: warnings(broken_lines) + notes.map(note => "basins: {note}\n").join(""),
@@ -81,161 +76,15 @@ test "the picture is the default, and its options reach it" with scenarios {
   })
 }
 
-test "bad captures are refused, and nothing is saved" with scenarios {
-  with_tool(() => {
-    command = "- --on 2005-01-01 -o out"
-    expect run_command(command, input: "{site}\nhttp://a.org/,2001-01-01,OK,")
-      == refusal(1, "line 5: the status must be a number from 200 to 599")
-    expect run_command(command, input: "{header}http://a.org/")
-      == refusal(1, "line 2: a row has a different number of cells than the header")
-    write_file("latin", [u8(0xe9)])
-    expect run_command("latin --on 2005-01-01")
-      == refusal(1, "line 1: the captures aren't UTF-8 text")
-    expect read_file("out") is none
-  })
-}
-
-test "a byte that isn't UTF-8 is reported with its line" with scenarios {
-  with_tool(() => {
-    start = "{header}http://a.org/,2001-02-03,200,\nhttp://a.org/caf"
-    write_file("latin", concat([start, [u8(0xe9)], ",2001-02-03,200,\n"]))
-    expect run_command("latin --on 2005-01-01")
-      == refusal(1, "line 3: the captures aren't UTF-8 text")
-  })
-}
-
-test "the first byte that isn't UTF-8 is reported, whatever is around it" (
-  lines: List<Text>,
-  after: List<u8>,
-) with scenarios {
-  // A Latin-1 letter, a character that's cut off by its line's end, and half of a surrogate pair.
-  bad = each(
-    concat([[u8(0xe9)], ","]),
-    concat([[u8(0xc3)], "\n"]),
-    concat([[u8(0xed), 0xa0, 0x80]]),
-  )
-  line_end = each("\n", "\r\n")
-  before = (["\u{feff}\"café"] + lines.map(line => line.replace("\n", ""))).join(line_end)
-  with_tool(() => {
-    write_file("bad", concat([before, bad, after]))
-    expect run_command("bad --on 2005-01-01")
-      == refusal(1, "line {lines.size + 1}: the captures aren't UTF-8 text")
-  })
-}
-
-test "bad arguments are refused, and the captures are never overwritten" with scenarios {
+test "bad arguments are refused" with scenarios {
   with_tool(() => {
     expect run_command("in").exit_code == 2
     expect run_command("in --on 2005-01-01 --fan-size 1").exit_code == 2
     expect run_command("in --on 2005-01-01 --gap-years 0").exit_code == 2
     expect run_command("in --on 2005-02-30").exit_code == 2
     expect run_command("x --on 2005-01-01") == refusal(2, "\"x\": no such file or folder")
-    expect run_command("in --on 2005-01-01 -o ./in") == refusal(2, overwrite_message)
-    expect read_file("in") == site
     expect run_command("in --on 2005-01-01 -o no/out").exit_code == 3
   })
-}
-
-fn expect_to_keep(contents: [u8], command: Str, input: Str = site) {
-  write_file("kept", contents)
-  expect run_command("{command} --on 2012-06-30 -o kept", input: input)
-    == refusal(2, overwrite_message)
-  expect read_file_bytes("kept") == contents
-}
-
-test "a file of captures is never overwritten, however the input arrives" with scenarios {
-  kept = each(
-    site,
-    "\u{feff}Status, URL,note,Location,Timestamp\r\n200,http://a.org/,hi,,2001-02-03\r\n",
-    "\n\"a note\non two lines\",{header},http://a.org/,2001-02-03,200,",
-    "{site}\na bad \"row",
-    " CDX a b m s k r\nhttp://a.org/y 20100101000000 text/html 200 AAA -\n",
-    "\u{feff}CDX a b s R\r\n",
-    "<svg,\"{"a long note\n".repeat(9_000)}\",{header}",
-  )
-  (source, format) = (each("kept", "-", "in"), each("", " --list"))
-  with_tool(() => {
-    // The second ending isn't UTF-8, as in a file that's converted on its way in.
-    for contents in [concat([kept]), concat([kept, [u8(0xe9)]])] {
-      expect_to_keep(contents, "{source}{format}")
-    }
-  })
-}
-
-test "-o keeps a file of notes, and captures that can't be read as they stand" with scenarios {
-  row = "http://a.org/x 20100101000000 text/html 200 AAA -\n"
-  contents = each(
-    gzip.compress(" CDX a b m s k r\n{row}"),
-    gzip.compress("WARC/1.0\r\nWARC-Type: response\r\n"),
-    concat([row]),
-    concat([[u8(0xff), 0xfe], site.bytes.flat_map(byte => concat([[byte, 0]]))]),  // UTF-16
-    concat([site.replace("\n", "\r")]),
-    concat(["url,timestamp,status,location,5\" disk\nhttp://a.org/x,2010-01-01,200,,\n"]),
-    concat(["Crawled again in 2011.\n"]),
-  )
-  with_tool(() => expect_to_keep(contents, each("-", "in --list"), " CDX a b m s k r\n{row}"))
-}
-
-test "-o replaces an empty file, a picture or a list" with scenarios {
-  command = "in --on 2005-01-01{each("", " --list")}"
-  with_tool(() => {
-    for contents in [run_command("in --on 2005-01-01").stdout, site_list, ""] {
-      write_file("out", contents)
-      expect run_command("{command} -o out") == CommandResult {}
-      expect read_file("out") == run_command(command).stdout
-    }
-  })
-}
-
-// A file is drawn as a few of these and then any bytes, so that many only just miss.
-table Scrap  | written: Str {
-  svg        | "<svg"
-  cut_svg    | "<sv"
-  upper_svg  | "<SVG"
-  list       | list_header
-  cut_list   | "url,fate,ends_at,captured,status,location,years_apar"
-  line_feed  | "\n"
-  cr         | "\r"
-  space      | " "
-  comma      | ","
-  order_mark | "\u{feff}"
-}
-
-type Scraps = List<Scrap> where it.size <= 3
-
-test "-o changes no file but an empty one, a picture or a list" (scraps: Scraps, rest: List<u8>)
-    with scenarios {
-  start = scraps.map(scrap => scrap.written).join("")
-  with_tool(() => {
-    for contents in [concat([start]), concat([start, rest])] {
-      text = contents.utf8_lossy()
-      if text == "" or text.starts_with("<svg") or text.lines().first() == list_header {
-        write_file("out", contents)
-        expect run_command("in --on 2005-01-01 --list -o out") == CommandResult {}
-        expect read_file("out") == site_list
-      } else {
-        expect_to_keep(contents, "in")
-      }
-    }
-  })
-}
-
-// As in `crawl | tee kept | basins - -o kept`.
-test "-o keeps a file that's filled while the captures are being read" with scenarios {
-  with_tool(() => {
-    if each(true, false) { write_file("kept", "") }
-    tool = start_command("- --on 2005-01-01 -o kept")
-    expect tool.wait_for_exit(1s) is none
-    write_file("kept", site)
-    tool.type_text(site)
-    tool.close_input()
-    expect tool.wait_for_exit(1s) == 2 and tool.stderr().contains("overwrite")
-    expect read_file("kept") == site
-  })
-}
-
-test "whatever fails, the saved file is whole or absent" with scenarios {
-  with_tool(() => check_all_or_nothing("in --on 2005-01-01 -o out"))
 }
 
 test "a correction gives way to a page of the same instant" with scenarios {
@@ -545,114 +394,6 @@ test "the picture says why each address is unknown, even in a fan" (mysteries: [
   })
 }
 
-test "the rows of several files count as one file's, in the order given" with scenarios {
-  with_tool(() => {
-    write_file("gone", "{header}http://a.org/x,2010-01-01,404,")
-    input = "status,url,location,timestamp\n200,http://a.org/x,,2010-01-01"
-    expect run_command("gone - --on 2012-06-30 --list", input: input)
-      == listed(["http://a.org/x,page,http://a.org/x,2010-01-01,200,,"])
-    expect run_command("gone - gone --on 2012-06-30 --list", input: input)
-      == listed(["http://a.org/x,dead end,http://a.org/x,2010-01-01,404,,"])
-  })
-}
-
-test "there has to be a file, each has to be readable, and only one can be -" with scenarios {
-  with_tool(() => {
-    expect run_command("--on 2005-01-01", input: site).exit_code == 2
-    expect run_command("in x --on 2005-01-01") == refusal(2, "\"x\": no such file or folder")
-    expect run_command("- in - --on 2005-01-01", input: "bad")
-      == refusal(2, "- can only be given once")
-  })
-}
-
-test "with several files, each message about a line names its file as given" with scenarios {
-  (row, message) = each(
-    (concat(["http://a.org/,2001-01-01,OK,"]), "the status must be a number from 200 to 599"),
-    (concat(["http://a.org/"]), "a row has a different number of cells than the header"),
-    (concat([[u8(0xe9)]]), "the captures aren't UTF-8 text"),
-  )
-  with_tool(() => {
-    write_file("été", concat([header, row]))
-    input = "{header}\nhttp://a.org/,2001-01-01,301,///b"
-    expect run_command("in - ./été in --on 2005-01-01", input: input) == CommandResult {
-      exit_code: 1,
-      stderr: "basins: -: line 3: {broken_warning}\nbasins: ./été: line 2: {message}\n",
-    }
-  })
-}
-
-test "a CDX file is read by its latest header, and its bookkeeping is set aside" with scenarios {
-  with_tool(() => {
-    write_lines("a.cdx", [
-      " CDX N b a m s k r M S V g",
-      "dns:a.org 20100301115900 dns:a.org text/dns 1 DDD - - 60 0 a.warc.gz",
-      "org,a)/new 20100301120000 http://a.org/new text/html 200 AAA - - 900 60 a.warc.gz",
-      "org,a)/log 20100301120000 http://a.org/log application/warc-fields - BBB - - 90 960 a.warc.gz",
-      "",
-      "CDX r s b a\r",
-      "/new  301 20070101000000 http://a.org/\"old\r",
-    ])
-    expect run_command("a.cdx --on 2012-06-30 --list")
-      == listed(
-        [
-          "http://a.org/%22old,page,http://a.org/new,2007-01-01,301,http://a.org/new,3",
-          "http://a.org/new,page,http://a.org/new,2010-03-01,200,,",
-        ],
-        notes: ["rows set aside: 2"],
-      )
-  })
-}
-
-test "CSV and CDX files can be mixed" with scenarios {
-  with_tool(() => {
-    write_file(
-      "first.csv",
-      "{header}http://a.org/x,2010-01-01,404,\nhttp://a.org/old,2009-01-01,301,/x\n",
-    )
-    write_file("last.csv", "{header}http://a.org/y,2010-01-01,503,\n")
-    input =
-      " CDX a b s r\nhttp://a.org/x 20100101000000 200 -\nhttp://a.org/y 20100101000000 200 -\n"
-    expect run_command("first.csv - last.csv --on 2012-06-30 --list", input: input) == listed([
-      "http://a.org/old,page,http://a.org/x,2009-01-01,301,http://a.org/x,1",
-      "http://a.org/x,page,http://a.org/x,2010-01-01,200,,",
-      "http://a.org/y,dead end,http://a.org/y,2010-01-01,503,,",
-    ])
-  })
-}
-
-test "a CSV file has no bookkeeping, even if its first column is named CDX" with scenarios {
-  with_tool(() => {
-    expect run_command(
-      "- --on 2012-06-30 --list",
-      input: "CDX a,{header},whois://a.org/,2010-01-01,200,",
-    ) == listed(["whois://a.org/,page,whois://a.org/,2010-01-01,200,,"])
-    expect list_of(["http://a.org/,2010-01-01,,"])
-      == refusal(1, "line 2: the status must be a number from 200 to 599")
-  })
-}
-
-test "a bad CDX row or header stops the run, and no count is printed" with scenarios {
-  with_tool(() => {
-    write_file("a.csv", "{header}http://a.org/x,2010-01-01,200,\n")
-    write_lines("b.cdx", [
-      " CDX a b m s k r",
-      "http://a.org/y 20100101000000 text/html 200 AAA -",
-      "",
-      "dns:a.org 20100101000000 text/dns",
-    ])
-    for first in ["a.csv", "-"] {
-      expect run_command("{first} b.cdx --on 2012-06-30 --list", input: "CDX a b s r\ndns:a - - -")
-        == refusal(1, "b.cdx: line 4: a row has a different number of fields than its header")
-    }
-
-    write_lines("a.cdx", [" CDX a b s R", "http://a.org/x 20100101000000 200 -"])
-    expect run_command("a.cdx --on 2012-06-30 --list") == refusal(
-      1,
-      "line 1: a CDX header must have a letter for each field, including a, b, s and r",
-    )
-  })
-}
-
 test "revisits with no original have a fan of their own, and a hop to it is marked" with scenarios {
   with_tool(() => {
     write_lines("a.cdx", [
@@ -761,27 +502,6 @@ test "a revisit borrows a correction or a broken location, with no second warnin
   })
 }
 
-test "the counts cover all files and follow the warnings, and a CSV row is no original"
-    with scenarios {
-  with_tool(() => {
-    write_lines("a.cdx", [
-      "CDX a b m s k r",
-      "http://a.org/ 20100101000000 warc/revisit - AAA -",
-      "urn:x - - - - -",
-    ])
-    input = "digest,k,{header}AAA,AAA,http://a.org/,2001-01-01,301,///b"
-    notes = """
-      basins: -: line 2: {broken_warning}
-      basins: rows set aside: 2
-      basins: revisits with no original: 2
-
-      """
-    command = "a.cdx a.cdx - --on 2005-01-01"
-    expect run_command("{command} -o out", input: input) == CommandResult { stderr: notes }
-    expect run_command("{command} -o no/out", input: input).stderr.starts_with(notes)
-  })
-}
-
 test "a redirect to itself gives way to a page, an error or a redirect of the same instant"
     with scenarios {
   with_tool(() => {
@@ -852,39 +572,6 @@ test "a redirect to itself gives way as an original, and so does a revisit that 
       "http://a.org/x,page,http://a.org/x,2011-01-01,200,,",
       "http://a.org/y,page,http://a.org/x,2010-01-01,301,http://a.org/x,1",
     ])
-  })
-}
-
-table Format | header: Str {
-  csv        | header
-  cdx        | " CDX a b s r\n"
-}
-
-fn Format.text(self, visits: [Visit]) -> Text {
-  @header + visits.map(visit => if self is :cdx { visit.cdx_line() } else { visit.line() }).join("")
-}
-
-type Visits = List<Visit> where it.size <= 8
-
-test "the same captures give the same list and picture, as CSV or CDX, in one file or many" (
-  files: [(Format, Visits); 4],
-  day: Date,
-  is_tied: Bool,
-) with scenarios {
-  with_tool(() => {
-    var all = List<Visit>()
-    for at, (format, drawn) in files {
-      visits = drawn.map(visit => if is_tied { visit.tied(:file, :first) } else { visit })
-      write_file("part{at}", format.text(visits))
-      all.append(visits)
-    }
-
-    for options in ["--on {day.written} --list", "--on {day.written} --fan-size 2"] {
-      expected = run_command("- {options}", input: Format.csv.text(all))
-      expect expected.exit_code == 0
-      expect run_command("- {options}", input: Format.cdx.text(all)).stdout == expected.stdout
-      expect run_command("part0 part1 part2 part3 {options}").stdout == expected.stdout
-    }
   })
 }
 
