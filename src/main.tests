@@ -45,7 +45,7 @@ pub fn list_of(rows: [Str], day: Str = "2012-06-30", error_pages: [Str] = []) ->
   run_on(rows, "--on {day} --list{naming(error_pages)}")
 }
 
-fn warnings(lines: [Int]) -> Text {
+pub fn warnings(lines: [Int]) -> Text {
   lines.map(line => "basins: line {line}: {broken_warning}\n").join("")
 }
 
@@ -84,142 +84,6 @@ test "bad arguments are refused" with scenarios {
     expect run_command("in --on 2005-02-30").exit_code == 2
     expect run_command("x --on 2005-01-01") == refusal(2, "\"x\": no such file or folder")
     expect run_command("in --on 2005-01-01 -o no/out").exit_code == 3
-  })
-}
-
-test "a correction gives way to a page of the same instant" with scenarios {
-  with_tool(() => {
-    expect list_of([
-      "http://a.org/y,2010-03-01,200,",
-      "http://a.org:80/y,2010-03-01,301,http://a.org/y",
-      "http://a.org/old,2007-01-01,301,/y",
-    ])
-      == listed([
-        "http://a.org/old,page,http://a.org/y,2007-01-01,301,http://a.org/y,3",
-        "http://a.org/y,page,http://a.org/y,2010-03-01,200,,",
-      ])
-  })
-}
-
-test "an address whose latest capture is a correction is unknown" with scenarios {
-  with_tool(() => {
-    expect list_of([
-      "http://a.org/y,2005-03-01,404,",
-      "http://A.org/y,2011-03-01,301,http://a.org/y",
-      "http://a.org/old,2008-03-01,302,/y",
-      "http://a.org/x/%2e%2e/z,2010-03-01,301,/z",
-      "http://a.org/z,2013-01-01,200,",
-    ])
-      == listed([
-        "http://a.org/old,unknown,http://a.org/y,2008-03-01,302,http://a.org/y,3",
-        "http://a.org/y,unknown,http://a.org/y,2011-03-01,301,,",
-        "http://a.org/z,unknown,http://a.org/z,2010-03-01,301,,",
-      ])
-  })
-}
-
-test "a redirect to the same spelling is a loop, unless a page ties with it" with scenarios {
-  with_tool(() => {
-    expect list_of([
-      "http://a.org/a,2010-03-01,301,http://a.org/a",
-      "http://A.org:80/b,2010-03-01,301,/b",
-      "http://a.org/c,2010-03-01,302,./c#top",
-      "http://a.org/d,2010-03-01,200,",
-      "http://a.org/d,2010-03-01,301,d",
-      "http://a.org:80/d,2010-03-01,302,http://a.org/d",
-    ])
-      == listed([
-        "http://a.org/a,loop,http://a.org/a,2010-03-01,301,http://a.org/a,0",
-        "http://a.org/b,loop,http://a.org/b,2010-03-01,301,http://a.org/b,0",
-        "http://a.org/c,loop,http://a.org/c,2010-03-01,302,http://a.org/c,0",
-        "http://a.org/d,page,http://a.org/d,2010-03-01,200,,",
-      ])
-  })
-}
-
-test "a broken location leads to an unknown, with a warning" with scenarios {
-  with_tool(() => {
-    expect list_of([
-      "http://a.org/b,2010-03-01,200,",
-      "http://a.org/x,2009-03-01,200,",
-      "http://a.org/x,2010-03-01,301,http:/b",
-      "http://a.org/old,2010-03-01,301,/x",
-      "http://a.org/t,2010-03-01,302,12:30.html",
-    ])
-      == listed(
-        [
-          "http://a.org/b,page,http://a.org/b,2010-03-01,200,,",
-          "http://a.org/old,unknown,http://a.org/x,2010-03-01,301,http://a.org/x,0",
-          "http://a.org/t,unknown,http://a.org/t,2010-03-01,302,,",
-          "http://a.org/x,unknown,http://a.org/x,2010-03-01,301,,",
-        ],
-        broken_lines: [4, 6],
-      )
-  })
-}
-
-test "a broken location is reported and counted even if its capture isn't used" with scenarios {
-  with_tool(() => {
-    expect list_of([
-      "http://a.org/b,2010-03-01,200,",
-      "http://a.org/late,2015-03-01,301,http://",
-    ])
-      == listed(
-        [
-          "http://a.org/b,page,http://a.org/b,2010-03-01,200,,",
-          "http://a.org/late,unknown,http://a.org/late,,,,",
-        ],
-        broken_lines: [3],
-      )
-  })
-}
-
-test "a location with a line break stops the run" with scenarios {
-  with_tool(() => {
-    expect list_of(["http://a.org/x,2010-03-01,301,\"/b\n/c\""])
-      == refusal(1, "line 2: the location isn't an address")
-  })
-}
-
-test "the case of an escape's digits makes no difference" with scenarios {
-  with_tool(() => {
-    expect list_of([
-      "http://a.org/café,2010-03-01,200,",
-      "http://a.org/old,2010-03-01,301,/caf%c3%a9",
-      "http://a.org/s?q=%2f&n=5%a,2010-03-01,404,",
-      "http://a.org/find,2010-03-01,301,/s?q=%2F&n=5%a",
-      "http://a.org/~ann/,2010-03-01,200,",
-      "http://a.org/%7eann/,2010-03-01,301,/~ann/",
-      "http://a.org/th%C3%A9,2010-03-01,301,/th%c3%a9",
-    ])
-      == listed([
-        "http://a.org/%7Eann/,page,http://a.org/~ann/,2010-03-01,301,http://a.org/~ann/,0",
-        "http://a.org/caf%C3%A9,page,http://a.org/caf%C3%A9,2010-03-01,200,,",
-        "http://a.org/find,dead end,http://a.org/s?q=%2F&n=5%a,2010-03-01,301,http://a.org/s?q=%2F&n=5%a,0",
-        "http://a.org/old,page,http://a.org/caf%C3%A9,2010-03-01,301,http://a.org/caf%C3%A9,0",
-        "http://a.org/s?q=%2F&n=5%a,dead end,http://a.org/s?q=%2F&n=5%a,2010-03-01,404,,",
-        "http://a.org/th%C3%A9,unknown,http://a.org/th%C3%A9,2010-03-01,301,,",
-        "http://a.org/~ann/,page,http://a.org/~ann/,2010-03-01,200,,",
-      ])
-  })
-}
-
-test "FTP's default port makes no difference" with scenarios {
-  with_tool(() => {
-    expect list_of([
-      "ftp://a.org/f.zip,2010-01-01,226,",
-      "http://a.org/get,2010-01-01,302,ftp://a.org:21/f.zip",
-      "FTP://a.org:21/g.zip,2010-01-01,550,",
-      "ftp://a.org:80/f.zip,2010-01-01,550,",
-      "http://a.org:21/get,2010-01-01,404,",
-    ])
-      == listed([
-        "ftp://a.org/f.zip,page,ftp://a.org/f.zip,2010-01-01,226,,",
-        "ftp://a.org/g.zip,dead end,ftp://a.org/g.zip,2010-01-01,550,,",
-        "ftp://a.org:80/f.zip,dead end,ftp://a.org:80/f.zip,2010-01-01,550,,",
-        "http://a.org/get,page,ftp://a.org/f.zip,2010-01-01,302,ftp://a.org/f.zip,0",
-        "http://a.org:21/get,dead end,http://a.org:21/get,2010-01-01,404,,",
-      ])
   })
 }
 
@@ -301,74 +165,6 @@ test "the list matches the model when an address's spellings redirect to each ot
   })
 }
 
-test "a redirect to itself is a loop just when the two texts are the same" with scenarios {
-  (written, location, fate) = each(
-    ("http://a.org/x/../y", "http://a.org/x/../y", "loop"),
-    ("http://a.org/x/../y", "#top", "loop"),
-    ("http://a.org/x/../y", "y", "unknown"),
-    ("http://a.org/y", "http://a.org/x/../y", "unknown"),
-    ("http://a.org/y", "x/../y", "loop"),
-    ("http://a.org/x/%2e%2e/y", "y", "loop"),
-    ("http://a.org/y#top", " http://a.org/y#end ", "loop"),
-    ("http://A.org/y?p=1", "?p=1", "loop"),
-    ("HTTP://a.org/y", "//a.org/y", "loop"),
-    ("http://a.org/y", "//A.org/y", "unknown"),
-    ("http://a.org/y", "HTTP://a.org/y", "unknown"),
-    ("http://a.org", "/", "unknown"),
-    ("http://a.org:/y", "/y", "loop"),
-    ("http://a.org:080/y", "y", "loop"),
-    ("http://a.org:080/y", "//a.org:80/y", "unknown"),
-    ("http://a.org/my café", "my café", "loop"),
-    ("http://a.org/my café", "my%20café", "unknown"),
-    ("http://a.org/caf%C3%A9", "/café", "unknown"),
-    ("http://a.org/y?é", "?%C3%A9", "unknown"),
-  )
-  with_tool(() => {
-    [_, only] = csv.rows(list_of(["{written},2010-03-01,301,{location}"]).stdout, ',')
-      else panic("there isn't just one address")
-    expect only[1] == fate
-  })
-}
-
-test "a location of one line is followed or reported, and never stops the run" (rest: Text)
-    with scenarios {
-  location = "{each("/b", "//", "http:", "1:")}{rest}x"
-  with_tool(() => {
-    result = list_of(["https://b.org/own,2010-03-01,301,\"{location.replace("\"", "\"\"")}\""])
-    if location.has('\n') or location.has('\r') {
-      expect result.exit_code == 1 and result.stdout == "" and result.stderr.lines().size == 1
-      return
-    }
-
-    [own] = csv.rows(result.stdout, ',').filter(cells => cells[0] == "https://b.org/own")
-      else panic("the address isn't listed once")
-    is_followed = own[5] != ""
-    expect result.exit_code == 0 and result.stderr == if is_followed { "" } else { warnings([2]) }
-  })
-}
-
-test "a warning has its row's line, and is printed however the run ends" with scenarios {
-  rows = """
-    url,timestamp,status,location,note
-    http://a.org/a,2001-02-03,301,///b,"two
-    lines"
-
-    http://a.org/b,2001-02-03,200,///b,
-    http://a.org/c,2001-02-03,302,///b,
-
-    """
-  with_tool(() => {
-    warned = warnings([2, 6])
-    expect run_command("- --on 2005-01-01 -o out", input: rows) == CommandResult { stderr: warned }
-    expect run_command("- --on 2005-01-01 -o no/out", input: rows).stderr.starts_with(warned)
-    expect run_command("- --on 2005-01-01", input: "{rows}http://a.org/d,2001-02-03,OK,///b,")
-      == CommandResult {
-        exit_code: 1,
-        stderr: "{warned}basins: line 7: the status must be a number from 200 to 599\n",
-      }
-  })
-}
-
 // The ways for an address to be unknown. N stands for its number.
 table Mystery | row: Str                                      | detail: Str {
   unvisited   | "http://a.org/to/N,2001-01-01,301,/x/N"       | "never captured"
@@ -391,187 +187,6 @@ test "the picture says why each address is unknown, even in a fan" (mysteries: [
         spot => spot.tooltip.has("http://a.org/x/{at}") and spot.detail.starts_with(mystery.detail)
       )
     }
-  })
-}
-
-test "revisits with no original have a fan of their own, and a hop to it is marked" with scenarios {
-  with_tool(() => {
-    write_lines("a.cdx", [
-      " CDX a b m s r",
-      "http://a.org/x/1 20050101000000 warc/revisit - -",
-      "http://a.org/x/2 20060101000000 warc/revisit - -",
-      "http://a.org/x/3 20150101000000 warc/revisit - -",
-      "http://a.org/x/4 20050101000000 text/html 301 -",
-      "http://a.org/a 20050101000000 text/html 301 /x/5",
-      "http://a.org/b 20010101000000 text/html 301 /x/2",
-    ])
-    drawn = run_command("a.cdx --on 2012-06-30 --fan-size 2").stdout
-    spots = reading.basins(reading.parse(drawn)).flat_map(basin => basin.spots)
-    expect spots.map(spot => "{spot.name}: {spot.detail}").sorted() == [
-      "/a: 301 · 2005-01-01",
-      "/b: 301 · 2001-01-01 · 5 years apart",
-      "/x/3: not captured until later",
-      "/x/4: 301 with no location · 2005-01-01",
-      "/x/5: never captured",
-      "2 × /x/*: revisit with no original · 2005–2006",
-    ]
-  })
-}
-
-test "a revisit borrows from its original in any file, and keeps its own date" with scenarios {
-  with_tool(() => {
-    write_lines("2011.cdx", [
-      " CDX a b m s k r",
-      "http://a.org/new 20110301000000 warc/revisit - AAA -",
-      "http://a.org/old 20110401000000 warc/revisit - EEE -",
-      "http://a.org/own 20110401000000 warc/revisit 410 AAA -",
-    ])
-    write_lines("others.cdx", [
-      " CDX a b m s k r",
-      "http://a.org/new 20050301000000 text/html 200 AAA -",
-      "http://a.org/new 20080301000000 text/html 404 BBB -",
-      "http://a.org/old 20040101000000 text/html 302 EEE /own",
-      "http://a.org/old 20060101000000 text/html 301 EEE /new",
-      "http://a.org/old 20120101000000 text/html - EEE -",
-      "http://a.org/old 20130101000000 text/html 307 EEE /own",
-      "http://a.org/own 20050301000000 text/html 200 AAA -",
-    ])
-    expect run_command("2011.cdx others.cdx --on 2012-06-30 --list")
-      == listed(
-        [
-          "http://a.org/new,page,http://a.org/new,2011-03-01,200,,",
-          "http://a.org/old,page,http://a.org/new,2011-04-01,301,http://a.org/new,0",
-          "http://a.org/own,dead end,http://a.org/own,2011-04-01,410,,",
-        ],
-        notes: ["rows set aside: 1"],
-      )
-  })
-}
-
-test "a revisit with no original is unknown, and is counted whatever its date" with scenarios {
-  with_tool(() => {
-    write_lines("a.cdx", [
-      " CDX a b m s k r",
-      "http://a.org/x 20050101000000 text/html 404 BBB -",
-      "http://a.org/x 20100101000000 warc/revisit - AAA -",
-      "http://a.org/x 20140101000000 text/html 200 AAA -",
-      "http://a.org/y 20040101000000 text/html 301 AAA /x",
-      "http://a.org/y 20150101000000 warc/revisit - CCC -",
-      "http://a.org/z 20050101000000 text/html 200 - -",
-      "http://a.org/z 20100101000000 warc/revisit - - -",
-    ])
-    expect run_command("a.cdx --on 2012-06-30 --list")
-      == listed(
-        [
-          "http://a.org/x,unknown,http://a.org/x,2010-01-01,,,",
-          "http://a.org/y,unknown,http://a.org/x,2004-01-01,301,http://a.org/x,6",
-          "http://a.org/z,unknown,http://a.org/z,2010-01-01,,,",
-        ],
-        notes: ["revisits with no original: 3"],
-      )
-  })
-}
-
-test "a revisit borrows a correction or a broken location, with no second warning" with scenarios {
-  with_tool(() => {
-    write_lines("a.cdx", [
-      " CDX a b m s k r",
-      "http://a.org:80/c 20050101000000 text/html 301 EEE http://a.org/c",
-      "http://a.org/b 20050101000000 text/html 302 EEE http:/b",
-      "http://a.org:80/p 20050101000000 text/html 301 EEE http://a.org/p",
-      "http://a.org/p 20100101000000 text/html 200 AAA -",
-      "http://a.org:80/t 20100101000000 text/html 301 EEE http://a.org/t",
-    ])
-    write_lines("b.cdx", [
-      " CDX a b m s k r",
-      "http://a.org/c 20100101000000 warc/revisit - EEE -",
-      "http://a.org/b 20100101000000 warc/revisit - EEE -",
-      "http://a.org:80/p 20100101000000 warc/revisit - EEE -",
-      "http://a.org/t 20100101000000 warc/revisit - ZZZ -",
-    ])
-    expected = listed([
-      "http://a.org/b,unknown,http://a.org/b,2010-01-01,302,,",
-      "http://a.org/c,unknown,http://a.org/c,2010-01-01,301,,",
-      "http://a.org/p,page,http://a.org/p,2010-01-01,200,,",
-      "http://a.org/t,unknown,http://a.org/t,2010-01-01,301,,",
-    ])
-    expect run_command("a.cdx b.cdx --on 2012-06-30 --list") == CommandResult {
-      ..expected,
-      stderr: "basins: a.cdx: line 3: {broken_warning}\nbasins: revisits with no original: 1\n",
-    }
-  })
-}
-
-test "a redirect to itself gives way to a page, an error or a redirect of the same instant"
-    with scenarios {
-  with_tool(() => {
-    write_lines("a.cdx", [
-      " CDX a b m s k r",
-      "http://a.org/gone 20100101120000 text/html 404 BBB -",
-      "http://a.org/gone 20100101120000 text/html 302 EEE /gone",
-      "http://a.org/moved 20100101120000 text/html 301 EEE /x",
-      "http://a.org/moved 20100101120000 text/html 302 EEE /moved",
-      "http://a.org/old 20070101120000 text/html 301 EEE /x",
-      "http://a.org/x 20100101120000 text/html 200 AAA -",
-      "http://a.org/x 20100101120000 text/html 302 EEE /x",
-    ])
-    expect run_command("a.cdx --on 2012-06-30 --list") == listed([
-      "http://a.org/gone,dead end,http://a.org/gone,2010-01-01,404,,",
-      "http://a.org/moved,page,http://a.org/x,2010-01-01,301,http://a.org/x,0",
-      "http://a.org/old,page,http://a.org/x,2007-01-01,301,http://a.org/x,3",
-      "http://a.org/x,page,http://a.org/x,2010-01-01,200,,",
-    ])
-  })
-}
-
-test "a redirect to itself beats earlier captures, corrections and revisits with no original"
-    with scenarios {
-  with_tool(() => {
-    write_lines("a.cdx", [
-      " CDX a b m s k r",
-      "http://a.org/a 20100101120000 text/html 200 AAA -",
-      "http://a.org/a 20100101120001 text/html 302 EEE /a",
-      "http://a.org/b 20100101120000 text/html 302 EEE /b",
-      "http://a.org:80/b 20100101120000 text/html 301 EEE http://a.org/b",
-      "http://a.org/b 20100101120000 warc/revisit - ZZZ -",
-      "http://a.org/c 20100101120000 text/html 307 EEE /c",
-      "http://a.org/c 20100101120000 text/html 302 EEE /c",
-      "http://a.org/d 20100101120000 text/html 301 EEE -",
-      "http://a.org/d 20100101120000 text/html 302 EEE /d",
-      "http://a.org/e 20100101120000 text/html 200 AAA -",
-      "http://a.org/e 20100101120000 text/html 302 EEE /c",
-    ])
-    expect run_command("a.cdx --on 2012-06-30 --list")
-      == listed(
-        [
-          "http://a.org/a,loop,http://a.org/a,2010-01-01,302,http://a.org/a,0",
-          "http://a.org/b,loop,http://a.org/b,2010-01-01,302,http://a.org/b,0",
-          "http://a.org/c,loop,http://a.org/c,2010-01-01,302,http://a.org/c,0",
-          "http://a.org/d,unknown,http://a.org/d,2010-01-01,301,,",
-          "http://a.org/e,loop,http://a.org/c,2010-01-01,302,http://a.org/c,0",
-        ],
-        notes: ["revisits with no original: 1"],
-      )
-  })
-}
-
-test "a redirect to itself gives way as an original, and so does a revisit that borrows it"
-    with scenarios {
-  with_tool(() => {
-    write_lines("a.cdx", [
-      " CDX a b m s k r",
-      "http://a.org/x 20050101000000 text/html 200 AAA -",
-      "http://a.org/x 20050101000000 text/html 302 EEE /x",
-      "http://a.org/x 20110101000000 warc/revisit - AAA -",
-      "http://a.org/x 20110101000000 warc/revisit - EEE -",
-      "http://a.org/y 20050101000000 text/html 301 EEE /x",
-      "http://a.org/y 20050101000000 text/html 302 EEE /y",
-      "http://a.org/y 20100101000000 warc/revisit - EEE -",
-    ])
-    expect run_command("a.cdx --on 2012-06-30 --list") == listed([
-      "http://a.org/x,page,http://a.org/x,2011-01-01,200,,",
-      "http://a.org/y,page,http://a.org/x,2010-01-01,301,http://a.org/x,1",
-    ])
   })
 }
 
