@@ -3,6 +3,36 @@ import server/scenarios { CommandResult, read_file, run_command, write_file }
 import ../main { broken_warning, header, list_of, listed, refusal, site, with_tool, write_lines }
 import ../model { Date, Visit }
 
+test "a spreadsheet's CSV file is read, and an address with a comma is quoted" with scenarios {
+  lines = [
+    "\u{feff}Status, URL,note,Location,Timestamp,note",
+    "301,http://a.org/old,\"seen on",
+    "two days\",\"/a,b\",2001-02-03,",
+    "",
+    "200,\"http://a.org/a,b\",,,2003-02-03,x",
+  ]
+  with_tool(() => {
+    expect run_command("- --on 2012-06-30 --list", input: "{lines.join("\r\n")}\r\n") == listed([
+      `"http://a.org/a,b",page,"http://a.org/a,b",2003-02-03,200,,`,
+      `http://a.org/old,page,"http://a.org/a,b",2001-02-03,301,"http://a.org/a,b",2`,
+    ])
+  })
+}
+
+test "a row between two stray quotes stops the run" with scenarios {
+  input = """
+    url,timestamp,status,location,note
+    http://a.org/w,2010-01-01,200,,
+    http://a.org/x,2010-01-01,200,,"a disk
+    http://a.org/y,2010-01-01,404,,3.5"
+
+    """
+  with_tool(() => {
+    expect run_command("- --on 2012-06-30 --list", input: input)
+      == refusal(1, "line 3: a quoted cell has another row inside it, so look for a stray quote")
+  })
+}
+
 test "bad captures are refused, and nothing is saved" with scenarios {
   with_tool(() => {
     command = "- --on 2005-01-01 -o out"

@@ -1,8 +1,55 @@
-// The list, compared with models on generated captures.
+// What the list says, in a few examples, and then against models on generated captures.
 import csv
 import server/scenarios { run_command }
-import ../main { header, naming, warnings, with_tool }
+import ../main { header, list_of, listed, naming, warnings, with_tool }
 import ../model { Address, Date, Spelling, Visit, check_list }
+
+test "the chosen day ends at midnight in UTC, after any leap second" with scenarios {
+  with_tool(() => {
+    expect list_of([
+      "http://a.org/east,2010-01-01,200,",
+      "http://a.org/east,2012-07-01T01:30:00+02:00,404,",
+      "http://a.org/west,2010-01-01,200,",
+      "http://a.org/west,2012-06-30T20:00:00-05:00,404,",
+      "http://a.org/leap,20120630235959,200,",
+      "http://a.org/leap,20120630235960,410,",
+      "http://a.org/leap,20120701000000,200,",
+      "http://a.org/late,2012-07-01,404,",
+    ])
+      == listed([
+        "http://a.org/east,dead end,http://a.org/east,2012-06-30,404,,",
+        "http://a.org/late,unknown,http://a.org/late,,,,",
+        "http://a.org/leap,dead end,http://a.org/leap,2012-06-30,410,,",
+        "http://a.org/west,page,http://a.org/west,2010-01-01,200,,",
+      ])
+  })
+}
+
+test "the list gives each address's fate, end, capture and whole years apart" with scenarios {
+  with_tool(() => {
+    expect list_of([
+      "http://a.org/a,2004-02-29,301,/b",
+      "http://a.org/b,2006-02-28,302,/c",
+      "http://a.org/c,2004-02-28,307,/d",
+      "http://a.org/d,2009-01-01,304,/ignored",
+      "http://a.org/e,2010-01-01,308,/f",
+      "http://a.org/f,2010-01-01,429,",
+      "http://a.org/g,2010-01-01,300,-",
+      "http://a.org/h,2010-01-01,302,mailto:ann@a.org",
+    ])
+      == listed([
+        "http://a.org/a,page,http://a.org/d,2004-02-29,301,http://a.org/b,1",
+        "http://a.org/b,page,http://a.org/d,2006-02-28,302,http://a.org/c,2",
+        "http://a.org/c,page,http://a.org/d,2004-02-28,307,http://a.org/d,4",
+        "http://a.org/d,page,http://a.org/d,2009-01-01,304,,",
+        "http://a.org/e,dead end,http://a.org/f,2010-01-01,308,http://a.org/f,0",
+        "http://a.org/f,dead end,http://a.org/f,2010-01-01,429,,",
+        "http://a.org/g,unknown,http://a.org/g,2010-01-01,300,,",
+        "http://a.org/h,unknown,mailto:ann@a.org,2010-01-01,302,mailto:ann@a.org,",
+        "mailto:ann@a.org,unknown,mailto:ann@a.org,,,,",
+      ])
+  })
+}
 
 // Few addresses and days, so that chains, loops and ties are common.
 type Name = a | b | c | d | e

@@ -41,6 +41,7 @@ test "a file of captures is never overwritten, however the input arrives" with s
     "{site}\na bad \"row",
     " CDX a b m s k r\nhttp://a.org/y 20100101000000 text/html 200 AAA -\n",
     "\u{feff}CDX a b s R\r\n",
+    "<svg,{header},http://a.org/x,2010-01-01,200,\n",
     "<svg,\"{"a long note\n".repeat(9_000)}\",{header}",
   )
   (source, format) = (each("kept", "-", "in"), each("", " --list"))
