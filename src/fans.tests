@@ -1,5 +1,5 @@
 import ./captures { Capture }
-import ./helpers { Sample, Site, answer, capture_on, date, gap_on, redirect }
+import ./helpers { Sample, Site, answer, capture_each_page, capture_on, date, gap_on, redirect }
 
 const day = "2005-01-01"
 
@@ -138,9 +138,7 @@ test "each address is drawn once, with its own fate, mark and target" (samples: 
 test "the trees are true to a site whose every address has been captured" (
   replies: [(helpers.Year, helpers.Reply); 24],
 ) {
-  var all = List<Capture>()
-  for page, (year, reply) in replies { all.push(Sample { page, year, reply }.capture()) }
-  check_trees(all, date("2006-01-01"), Rules { fan_size: 2, gap_years: 3 })
+  check_trees(capture_each_page(replies), date("2006-01-01"), Rules { fan_size: 2, gap_years: 3 })
 }
 
 test "the trees are true to a site whose folders have moved as a whole" (site: Site) {

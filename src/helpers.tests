@@ -37,6 +37,13 @@ pub fn Sample.capture(self) -> Capture {
   }
 }
 
+// One capture of each page, in order, from its year and its reply.
+pub fn capture_each_page(replies: [(Year, Reply)]) -> List<Capture> {
+  var all = List<Capture>()
+  for page, (year, reply) in replies { all.push(Sample { page, year, reply }.capture()) }
+  all
+}
+
 // A site whose folders each move as a whole, and then have some pages redirected one by one. Folded
 // rings, chains and fans of fans are common in it, and they're rare among Samples.
 pub type Folder = a | b | c | d | e | f

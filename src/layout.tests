@@ -1,6 +1,6 @@
 import ./captures { Capture }
 import ./fates
-import ./helpers { Reply, Sample, date, redirect }
+import ./helpers { Reply, capture_each_page, date, redirect }
 
 fn trees_of(all: [Capture]) -> List<Tree> {
   fans.trees(fates.on_day(all, date("2010-01-01")), fans.Rules { fan_size: 4, gap_years: 2 })
@@ -33,9 +33,7 @@ test "branches point inward, stay in bounds and never overlap" (
   replies: [Reply; 24],
   widths: [u8; 24],
 ) {
-  var all = List<Capture>()
-  for page, reply in replies { all.push(Sample { page, year: 2001, reply }.capture()) }
-
+  all = capture_each_page(replies.map(reply => (2001, reply)))
   for tree in trees_of(all) {
     layout = of(tree, widths[..tree.nodes.size].map(width => Int(width)))
     for at, branch in layout.branches {

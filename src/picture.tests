@@ -1,7 +1,9 @@
 import math { tau }
 import ./captures { Capture }
-import ./helpers { Reply, Sample, Site, Year, answer, capture_on, date, gap_on, redirect }
-import ./reading { Basin, Hop, Point, Spot }
+import ./helpers {
+  Reply, Sample, Site, Year, answer, capture_each_page, capture_on, date, gap_on, redirect,
+}
+import ./picture_reader { Basin, Hop, Point, Spot }
 
 const day = "2005-01-01"
 
@@ -11,16 +13,13 @@ fn draw(all: [Capture]) -> Text {
 
 // The counts that a reader sees on the cards of one fate.
 fn counted(drawn: Str, fate: Fate) -> Int {
-  drawn.split_text("<g class='{fate.name}'><rect class='card'").list()[1..].sum(rest => {
-    (_, some(count)) = rest.cut_text("class='count'") else panic("a card has no count")
-    (count.cut('<').0.cut('>').1 else "").to_int() else panic("a count isn't a number")
-  })
+  picture_reader.basins(picture_reader.parse(drawn))
+    .filter(basin => basin.fate == fate.name)
+    .sum(basin => basin.count.to_int() else panic("a count isn't a number"))
 }
 
 test "the cards' counts add up for each fate" (replies: [(Year, Reply); 24]) {
-  var all = List<Capture>()
-  for page, (year, reply) in replies { all.push(Sample { page, year, reply }.capture()) }
-
+  all = capture_each_page(replies)
   (drawn, places) = (draw(all), fates.on_day(all, date(day)))
   expect Fate.all.sum(fate => counted(drawn, fate)) == 24
   for fate in Fate.all {
@@ -63,8 +62,8 @@ fn Judge.fate(self, address: Str) -> Fate {
 }
 
 fn Judge.check_picture(self) {
-  sheet = reading.parse(svg(fates.on_day(@all, @on, @error_pages), @on, @rules))
-  basins = reading.basins(sheet)
+  sheet = picture_reader.parse(svg(fates.on_day(@all, @on, @error_pages), @on, @rules))
+  basins = picture_reader.basins(sheet)
   named = Set.of(
     @all.map(capture => capture.address) + @all.filter_map(capture => capture.target())
   ).keys()
@@ -213,18 +212,11 @@ test "scattered redirects read back from the picture as they were captured" (
   changes: List<Sample>,
   years: [Year; 24],
 ) {
-  samples = List.filled_by(24, page => Sample {
-    page,
-    year: years[page],
-    reply: :moved(targets[page]),
-  }) + changes
+  all = capture_each_page(List.filled_by(24, page => (years[page], Reply.moved(targets[page]))))
+    + changes.map(sample => sample.capture())
 
   for fan_size in [2, 99] {
-    Judge {
-      all: samples.map(sample => sample.capture()),
-      on: date(day),
-      rules: Rules { fan_size, gap_years: 2 },
-    }.check_picture()
+    Judge { all, on: date(day), rules: Rules { fan_size, gap_years: 2 } }.check_picture()
   }
 }
 
@@ -269,7 +261,7 @@ test "the style shows a marked hop as dashed" {
 
 // In a browser, the legend's letters take a little under 7 pixels each.
 fn check_legend_fits(gap_years: fans.GapYears) {
-  sheet = reading.parse(svg([], date(day), Rules { fan_size: 2, gap_years }))
+  sheet = picture_reader.parse(svg([], date(day), Rules { fan_size: 2, gap_years }))
   [_, _, _, contents] =
     sheet.children else panic("a sheet has a title, a style, paper and contents")
   [_, _, _, legend] = contents.children else panic("an empty sheet ends with its legend")
@@ -305,7 +297,7 @@ fn capture_with(fate: Fate, number: Int) -> Capture {
 test "each share is labeled, clear of the others and the edges, however thin it is" {
   counts = [each(0, 1, 210), each(0, 1, 210), each(0, 1, 210), each(0, 1, 210)]
   all = Fate.all.flat_map(fate => List.filled_by(counts[Int(fate)], i => capture_with(fate, i)))
-  sheet = reading.parse(draw(all))
+  sheet = picture_reader.parse(draw(all))
   contents = sheet.children[3]
   shown = contents.children[2].children.filter(child => child.name == "g")
   present = Fate.all.filter(fate => counts[Int(fate)] > 0)

@@ -2,7 +2,7 @@
 import system
 import server/scenarios { CommandResult, run_command, write_file }
 import ../main { broken_warning, header, list_of, listed, naming, refusal, with_tool, write_lines }
-import ../reading
+import ../picture_reader
 
 test "an error page is a dead end, and so is every address that ends there" with scenarios {
   rows = [
@@ -109,8 +109,8 @@ test "error pages say so, fold only with each other, and count as dead ends in t
     ["old", "x/1", "x/2", "x/3", "x/4"].map(path => naming(["http://a.org/{path}"])).join("")
   with_tool(() => {
     drawn = run_command("- --on 2012-01-01 --fan-size 2{options}", input: input).stdout
-    sheet = reading.parse(drawn)
-    spots = reading.basins(sheet).flat_map(basin => basin.spots)
+    sheet = picture_reader.parse(drawn)
+    spots = picture_reader.basins(sheet).flat_map(basin => basin.spots)
     expect spots.map(spot => "{spot.name}: {spot.detail}") == [
       "2 × /x/*: 200 · 2010-01-01",
       "/old: 301 · 2010-01-01",

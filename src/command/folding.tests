@@ -1,7 +1,7 @@
 // Which addresses share a fan or a card in the picture.
 import server/scenarios { run_command }
 import ../main { header, run_on, with_tool }
-import ../reading
+import ../picture_reader
 
 // The ways for an address to be unknown. N stands for its number.
 table Mystery | row: Str                                      | detail: Str {
@@ -18,7 +18,7 @@ test "the picture says why each address is unknown, even in a fan" (mysteries: [
   rows = List.filled_by(mysteries.size, at => mysteries[at].row.replace("N", "{at}"))
   with_tool(() => {
     drawn = run_command("- --on 2005-01-01 --fan-size 2", input: header + rows.join("\n")).stdout
-    spots = reading.basins(reading.parse(drawn)).flat_map(basin => basin.spots)
+    spots = picture_reader.basins(picture_reader.parse(drawn)).flat_map(basin => basin.spots)
     expect spots.any(spot => spot.shape is :end and spot.tooltip.size > 1)
     for at, mystery in mysteries {
       expect spots.any(
@@ -30,8 +30,8 @@ test "the picture says why each address is unknown, even in a fan" (mysteries: [
 
 // Each card's count, and the two lines of its heading.
 fn cards_of(rows: [Text]) -> List<Text> {
-  sheet = reading.parse(run_on(rows.map(row => row[..]), "--on 2012-06-30").stdout)
-  reading.basins(sheet).map(basin => "{basin.count}: {basin.title}, {basin.subtitle}")
+  sheet = picture_reader.parse(run_on(rows.map(row => row[..]), "--on 2012-06-30").stdout)
+  picture_reader.basins(sheet).map(basin => "{basin.count}: {basin.title}, {basin.subtitle}")
 }
 
 fn login_loops(names: Str) -> List<Text> {

@@ -1,7 +1,7 @@
 // What a revisit borrows from its original, and what it is without one.
 import server/scenarios { CommandResult, run_command }
 import ../main { broken_warning, listed, with_tool, write_lines }
-import ../reading
+import ../picture_reader
 
 test "a revisit borrows from its original in any file, and keeps its own date" with scenarios {
   with_tool(() => {
@@ -99,7 +99,7 @@ test "revisits with no original have a fan of their own, and a hop to it is mark
       "http://a.org/b 20010101000000 text/html 301 /x/2",
     ])
     drawn = run_command("a.cdx --on 2012-06-30 --fan-size 2").stdout
-    spots = reading.basins(reading.parse(drawn)).flat_map(basin => basin.spots)
+    spots = picture_reader.basins(picture_reader.parse(drawn)).flat_map(basin => basin.spots)
     expect spots.map(spot => "{spot.name}: {spot.detail}").sorted() == [
       "/a: 301 · 2005-01-01",
       "/b: 301 · 2001-01-01 · 5 years apart",
