@@ -4,13 +4,11 @@ import math { pi, tau }
 import ./fans { Node, Tree }
 import ./labels { Label }
 import ./layout { Branch, Layout, Ring }
-import ./shapes { moved, text_width }
+import ./shapes { moved }
+import ./style { Font }
 
 const padding = 16
 const heading_height = 58
-const name_size = 12  // These sizes match style.html.
-const detail_size = 10
-const title_size = 13
 
 pub data Card { width: Int, height: Int, markup: Html }
 
@@ -21,9 +19,9 @@ pub fn of(tree: Tree, words: [Label]) -> Card {
   (title, subtitle) = heading(tree, words[0])
   count = tree.count().with_commas()
   heading_width = 36
-    + max(text_width(title, title_size), text_width(subtitle, detail_size))
+    + max(Font.card_title.width(title), Font.detail.width(subtitle))
     + 24
-    + text_width(count, 20)
+    + Font.card_count.width(count)
   width = max(heading_width, plan.left + plan.right) + 2 * padding
   height = heading_height + if is_bare { 0 } else { 2 * plan.half_height + padding }
   drawing: Html = if is_bare {
@@ -54,9 +52,9 @@ fn heading(tree: Tree, end: Label) -> (Text, Text) {
 }
 
 fn room_for(node: Node, label: Label) -> Int {
-  below = text_width(label.detail, detail_size)
-    + if node.is_marked { text_width(" · {label.gap}", detail_size) } else { 0 }
-  max(text_width(label.name, name_size), below) + 26 + marker_size(node)
+  below = Font.detail.width(label.detail)
+    + if node.is_marked { Font.detail.width(" · {label.gap}") } else { 0 }
+  max(Font.node_name.width(label.name), below) + 26 + marker_size(node)
 }
 
 fn marker_size(node: Node) -> Int {

@@ -6,13 +6,12 @@ import ./fans { Rules, Tree }
 import ./fates { Fate, Place }
 import ./labels
 import ./packing { Extent }
-import ./shapes { moved, text_width }
+import ./shapes { moved }
+import ./style { Font }
 
-const style: Html = embed "style.html"
 const margin = 32
 const top_height = 202
 const section_heading_height = 54
-const share_size = 13  // This matches style.html.
 
 table section_title(fate: Fate) -> Str {
   :page     => "Pages"
@@ -62,7 +61,7 @@ pub fn svg(places: [Place], day: time.Date, rules: Rules) -> Text {
   sheet: Html = """
     <svg xmlns='http://www.w3.org/2000/svg' width='{full_width}' height='{full_height}' viewBox='0 0 {full_width} {full_height}'>
     <title>{headline}</title>
-    {style}<rect class='paper' width='{full_width}' height='{full_height}'/>
+    {style.sheet}<rect class='paper' width='{full_width}' height='{full_height}'/>
     <g transform='translate({margin} 0)'>
     <text class='headline' y='56'>{headline}</text><text class='note' y='82'>{note}</text>
     {moved(0, 100, shares(sections, places.size, width))}
@@ -133,7 +132,7 @@ fn shares(sections: [Section], total: Int, width: Int) -> Html {
 fn share_label(section: Section, total: Int) -> (Html, Int) {
   words = "{section_title(section.fate)} {percentage(section.count, total)}"
   label: Html = "<circle class='solid {section.fate.name}' cx='5' cy='-5' r='5'/><text class='share' x='16'>{words}</text>"
-  (label, 16 + text_width(words, share_size) + 20)
+  (label, 16 + Font.share.width(words) + 20)
 }
 
 // Rounding never says that a fate has none of the addresses, or all of them.
@@ -160,7 +159,7 @@ fn legend(rules: Rules) -> (Html, Int) {
   var out: Html = "", x = 0, right = 0
   for (shape, meaning) in keys {
     out.add(moved(x, 0, "{shape}<text class='note' x='54' y='5'>{meaning}</text>"))
-    right = x + 54 + 7 * meaning.size
+    right = x + 54 + style.note_width(meaning)
     x = right + 36
   }
 

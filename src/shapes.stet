@@ -3,9 +3,6 @@
 import markup
 import ./fates { Fate }
 
-// Labels are monospaced, so that they can be measured without the font. `size` is in pixels.
-pub fn text_width(text: Str, size: Int) -> Int { (text.char_count() * size * 61).ceil_div(100) }
-
 pub fn moved(x: Int, y: Int, shape: Html) -> Html {
   "<g transform='translate({x} {y})'>{shape}</g>"
 }
