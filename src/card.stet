@@ -7,8 +7,24 @@ import ./layout { Branch, Layout, Ring }
 import ./shapes { moved }
 import ./style { Font }
 
+// All lengths are in pixels.
 const padding = 16
+
+// The heading has the fate's symbol, then a title above a subtitle, and at the right the count.
+// Text is placed by its baseline, from the card's top.
 const heading_height = 58
+const symbol_room = 36  // The symbol, and the gap after it.
+const title_y = 26
+const subtitle_y = 42
+const count_gap = 24  // The least that's left between the titles and the count.
+const count_y = 35
+
+// A node's label is this far from its marker, and leaves room for an arrow at its other end.
+const marker_gap = 9
+const arrow_room = 17
+
+// The room that the marker of a single address takes.
+const dot_size = 5
 
 pub data Card { width: Int, height: Int, markup: Html }
 
@@ -18,9 +34,9 @@ pub fn of(tree: Tree, words: [Label]) -> Card {
   is_bare = plan.ring is none and tree.nodes.size == 1
   (title, subtitle) = heading(tree, words[0])
   count = tree.count().with_commas()
-  heading_width = 36
+  heading_width = symbol_room
     + max(Font.card_title.width(title), Font.detail.width(subtitle))
-    + 24
+    + count_gap
     + Font.card_count.width(count)
   width = max(heading_width, plan.left + plan.right) + 2 * padding
   height = heading_height + if is_bare { 0 } else { 2 * plan.half_height + padding }
@@ -34,11 +50,13 @@ pub fn of(tree: Tree, words: [Label]) -> Card {
     )
   }
 
+  symbol = moved(padding + shapes.symbol_radius, heading_height / 2, shapes.symbol(tree.fate))
+  title_x = padding + symbol_room
   markup: Html = """
     <g class='{tree.fate.name}'><rect class='card' width='{width}' height='{height}' rx='10'/>
-    <g><title>{words[0].tooltip}</title>{moved(padding + 13, 29, shapes.symbol(tree.fate))}
-    <text class='title' x='{padding + 36}' y='26'>{title}</text><text class='detail' x='{padding + 36}' y='42'>{subtitle}</text></g>
-    <text class='count' x='{width - padding}' y='35'>{count}</text>
+    <g><title>{words[0].tooltip}</title>{symbol}
+    <text class='title' x='{title_x}' y='{title_y}'>{title}</text><text class='detail' x='{title_x}' y='{subtitle_y}'>{subtitle}</text></g>
+    <text class='count' x='{width - padding}' y='{count_y}'>{count}</text>
     {drawing}</g>
     """
   Card { width, height, markup }
@@ -54,11 +72,11 @@ fn heading(tree: Tree, end: Label) -> (Text, Text) {
 fn room_for(node: Node, label: Label) -> Int {
   below = Font.detail.width(label.detail)
     + if node.is_marked { Font.detail.width(" · {label.gap}") } else { 0 }
-  max(Font.node_name.width(label.name), below) + 26 + marker_size(node)
+  max(Font.node_name.width(label.name), below) + arrow_room + marker_gap + marker_size(node)
 }
 
 fn marker_size(node: Node) -> Int {
-  if node.form is :single { 5 } else { shapes.fan_length }
+  if node.form is :single { dot_size } else { shapes.fan_length }
 }
 
 // A line grows with the number of addresses that drain through it.
@@ -108,7 +126,7 @@ fn Artist.branch(self, at: Size, onto: Branch) -> Html {
     node.flow,
     branch,
   )
-  label = @label(at, start - sign * 9, ends_there: sign > 0, spread: 5)
+  label = @label(at, start - sign * marker_gap, ends_there: sign > 0, spread: 5)
   "<g class='{hop_class(node)}'>{@tooltip(at)}{line}{moved(start, branch.y, marker)}{label}</g>\n"
 }
 

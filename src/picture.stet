@@ -9,9 +9,32 @@ import ./packing { Extent }
 import ./shapes { moved }
 import ./style { Font }
 
+// All lengths are in pixels.
 const margin = 32
-const top_height = 202
-const section_heading_height = 54
+
+// The top of the sheet, from its upper edge down. Text is placed by its baseline.
+const headline_y = 56
+const home_note_y = 82
+const share_bar_y = 100
+const legend_y = 178  // The middle of its samples.
+const sections_y = 202
+
+// A section has its heading above its cards. These are from the section's top.
+const section_heading_y = 38
+const section_cards_y = 54
+
+// The bar of shares has its labels below it. Each is a round swatch, and then its words.
+const share_bar_height = 16
+const share_label_y = 36  // From the bar's top.
+const swatch_radius = 5
+const share_words_x = 16
+const share_label_gap = 20
+
+// A key of the legend is a sample of the drawing, and then its words.
+const sample_length = 40
+const key_words_x = 54
+const key_words_y = 5  // This centers them on the sample.
+const key_gap = 36
 
 table section_title(fate: Fate) -> Str {
   :page     => "Pages"
@@ -37,12 +60,12 @@ pub fn svg(places: [Place], day: time.Date, rules: Rules) -> Text {
   (keys, legend_width) = legend(rules)
   width = sheet_width(sections, legend_width)
 
-  var body: Html = "", y = top_height
+  var body: Html = "", y = sections_y
   for section in sections {
     packed =
       packing.pack(section.cards.map(one => Extent { width: one.width, height: one.height }), width)
-    body.add(moved(0, y + 38, section_heading(section)))
-    y += section_heading_height
+    body.add(moved(0, y + section_heading_y, section_heading(section)))
+    y += section_cards_y
     for at, corner in packed.corners {
       body.add(moved(corner.x, y + corner.y, section.cards[at].markup))
     }
@@ -63,9 +86,9 @@ pub fn svg(places: [Place], day: time.Date, rules: Rules) -> Text {
     <title>{headline}</title>
     {style.sheet}<rect class='paper' width='{full_width}' height='{full_height}'/>
     <g transform='translate({margin} 0)'>
-    <text class='headline' y='56'>{headline}</text><text class='note' y='82'>{note}</text>
-    {moved(0, 100, shares(sections, places.size, width))}
-    {moved(0, 178, keys)}
+    <text class='headline' y='{headline_y}'>{headline}</text><text class='note' y='{home_note_y}'>{note}</text>
+    {moved(0, share_bar_y, shares(sections, places.size, width))}
+    {moved(0, legend_y, keys)}
     {body}</g></svg>
 
     """
@@ -116,12 +139,12 @@ fn shares(sections: [Section], total: Int, width: Int) -> Html {
     x = before * width / total
     before += section.count
     out.add(
-      "<rect class='solid {section.fate.name}' x='{x}' width='{before * width / total - x}' height='16'><title>{section_title(section.fate)}: {addresses(section.count)}</title></rect>"
+      "<rect class='solid {section.fate.name}' x='{x}' width='{before * width / total - x}' height='{share_bar_height}'><title>{section_title(section.fate)}: {addresses(section.count)}</title></rect>"
     )
 
     (label, room) = keys[at]
     label_x = min(max(x, free_from), width - keys[at..].sum(key => key.1))
-    out.add(moved(label_x, 36, label))
+    out.add(moved(label_x, share_label_y, label))
     free_from = label_x + room
   }
 
@@ -131,8 +154,8 @@ fn shares(sections: [Section], total: Int, width: Int) -> Html {
 // Returns the label and the room that it needs, which includes a gap before the next.
 fn share_label(section: Section, total: Int) -> (Html, Int) {
   words = "{section_title(section.fate)} {percentage(section.count, total)}"
-  label: Html = "<circle class='solid {section.fate.name}' cx='5' cy='-5' r='5'/><text class='share' x='16'>{words}</text>"
-  (label, 16 + Font.share.width(words) + 20)
+  label: Html = "<circle class='solid {section.fate.name}' cx='{swatch_radius}' cy='{-swatch_radius}' r='{swatch_radius}'/><text class='share' x='{share_words_x}'>{words}</text>"
+  (label, share_words_x + Font.share.width(words) + share_label_gap)
 }
 
 // Rounding never says that a fate has none of the addresses, or all of them.
@@ -146,21 +169,26 @@ fn percentage(count: Int, total: Int) -> Text {
 
 // Returns the legend and its width.
 fn legend(rules: Rules) -> (Html, Int) {
-  hop: Html = "<path class='hop' stroke-width='2' d='M0 0H40'/>{moved(40, 0, shapes.arrow(0, 2.0))}"
+  hop: Html = "<path class='hop' stroke-width='2' d='M0 0H{sample_length}'/>{moved(sample_length, 0, shapes.arrow(0, 2.0))}"
   marked: Html = "<g class='marked'>{hop}</g>"
+
+  // Each sample ends about where the hop does. The dot is placed by its middle and the fan by its
+  // tip, so they're moved a little to look as near to their words as the others.
+  (dot_x, fan_x) = (sample_length - 2, sample_length + 4)
   keys: List<(Html, Text)> = [
-    (moved(38, 0, shapes.dot()), "one address"),
-    (moved(44, 0, shapes.fan(7, -1)), "similar addresses, with their count"),
-    (moved(40, 0, shapes.beads(-1)), "a chain of similar addresses"),
+    (moved(dot_x, 0, shapes.dot()), "one address"),
+    (moved(fan_x, 0, shapes.fan(count: 7, sign: -1)), "similar addresses, with their count"),
+    (moved(sample_length, 0, shapes.beads(sign: -1)), "a chain of similar addresses"),
     (hop, "forwards to"),
     (marked, "joins captures made {rules.gap_years.with_noun("year", "years")} or more apart"),
   ]
 
   var out: Html = "", x = 0, right = 0
   for (shape, meaning) in keys {
-    out.add(moved(x, 0, "{shape}<text class='note' x='54' y='5'>{meaning}</text>"))
-    right = x + 54 + style.note_width(meaning)
-    x = right + 36
+    words: Html = "<text class='note' x='{key_words_x}' y='{key_words_y}'>{meaning}</text>"
+    out.add(moved(x, 0, "{shape}{words}"))
+    right = x + key_words_x + style.note_width(meaning)
+    x = right + key_gap
   }
 
   (out, right)

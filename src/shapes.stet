@@ -7,6 +7,9 @@ pub fn moved(x: Int, y: Int, shape: Html) -> Html {
   "<g transform='translate({x} {y})'>{shape}</g>"
 }
 
+// About how far a symbol reaches from its middle.
+pub const symbol_radius = 13
+
 // The fates differ in shape as well as in color.
 pub fn symbol(fate: Fate) -> Html {
   match fate {
