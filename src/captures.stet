@@ -21,19 +21,24 @@ pub data Capture {
   digest: Text = "",  // It's empty if the row has none.
 } where location is :absent or (status is some(code) and is_redirect(code))
 
-// Of two captures of one address, the one of higher rank is used, or else the later row. At one
-// instant, a redirect to itself may only have set a cookie, a correction doesn't show what was
-// there, and a revisit with no original shows even less.
-pub fn Capture.rank(self) -> (Moment, Int) {
-  worth = match @location {
-    :absent if @status is none => 0
-    :correction => 1
-    :target(target) if target == @address => 2
-    :absent | :target(_) | :broken => 3
-  }
+// At one instant, each of these kinds of capture gives way to those below it.
+type Precedence =
+  | revisit_with_no_original  // It shows nothing at all.
+  | correction                // It doesn't show what was there.
+  | redirect_to_itself        // It may only have set a cookie.
+  | any_other
 
-  (@made, worth)
+fn Capture.precedence(self) -> Precedence {
+  match @location {
+    :absent if @status is none => :revisit_with_no_original
+    :correction => :correction
+    :target(target) if target == @address => :redirect_to_itself
+    :absent | :target(_) | :broken => :any_other
+  }
 }
+
+// Of two captures of one address, the one of higher rank is used, or else the later row.
+pub fn Capture.rank(self) -> (Moment, Int) { (@made, Int(@precedence())) }
 
 pub fn Capture.target(self) -> Text? {
   if @location is :target(target) { target } else { none }
