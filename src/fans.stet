@@ -2,9 +2,10 @@
 part proofs/fans
 
 import time
-import ./captures { Capture, Location }
+import ./captures { Capture }
 import ./drainage
 import ./fates { Fate, Place }
+import ./findings { Finding }
 import ./forest { Forest, from_first_address, times_in, turned }
 import ./gaps
 import ./likeness { Likeness }
@@ -497,30 +498,15 @@ fn find_group(keys: List<FanKey>, positions: Map<List<FanKey>, Size>) -> (Size, 
   none
 }
 
-// A fan is drawn with one fate, one status, one reason for being unknown and one mark, so its
-// members have to share them. That keeps error pages apart too, since no other end is dead with a
-// status below 400.
-data FanKey {
-  address: Text,
-  fate: Fate,
-  status: Int?,
-  unfollowed: Location?,  // The location of a capture that doesn't forward.
-  is_captured_later: Bool,
-  is_marked: Bool,
-}
+// A fan is drawn with one fate, one finding and one mark, so its members have to share them.
+data FanKey { address: Text, fate: Fate, finding: Finding, is_marked: Bool }
 
 fn Folder.key(self, at: Size, way: Likeness) -> FanKey {
-  entry = @places[at].entry
+  place = @places[at]
   FanKey {
-    address: way.key(entry.address),
-    fate: @places[at].fate,
-    status: if entry.evidence is :captured(capture) { capture.status } else { none },
-    unfollowed: if entry.next is none and entry.evidence is :captured(capture) {
-      some(capture.location)
-    } else {
-      none
-    },
-    is_captured_later: entry.evidence is :captured_later,
+    address: way.key(place.entry.address),
+    fate: place.fate,
+    finding: place.finding,
     is_marked: @is_marked(at),
   }
 }

@@ -1,7 +1,8 @@
 // Gives each address its final fate on the chosen day.
 import time
-import ./captures { Capture, is_redirect }
+import ./captures { Capture }
 import ./drainage
+import ./findings { Finding }
 import ./gaps
 import ./survey { Entry }
 
@@ -12,19 +13,22 @@ pub table Fate | label: Str {
   unknown      | "unknown"
 }
 
-// `end` is the position of the address where this one's forwarding stops, or of one in its loop.
-// `years_apart` is the gap between the captures that its hop joins.
-pub data Place { entry: Entry, end: Size, fate: Fate, years_apart: Int? }
+pub data Place {
+  entry: Entry,
+  finding: Finding,  // What its own capture shows.
+  end: Size,         // The position of the address where its forwarding stops, or one in its loop.
+  fate: Fate,
+  years_apart: Int?,  // The gap between the captures that its hop joins.
+}
 
-// The fate of every address whose route ends at `end`.
-fn fate_at(end: Entry, error_pages: Set<Text>) -> Fate {
-  if end.next is not none { return :endless }
-  :captured(capture) = end.evidence else return :unknown
-  status = capture.status else return :unknown
-
-  // The capture doesn't say where this redirect went, so it may well have reached a page.
-  if is_redirect(status) { return :unknown }
-  if status >= 400 or error_pages.has(end.address) { :dead_end } else { :page }
+// The fate of every address whose route ends at this finding. A route only ends at a redirect if
+// that's in a loop. One that doesn't say where it went may well have reached a page.
+table fate_at(end: Finding) -> Fate {
+  :page(_)                    => :page
+  :error(_) or :error_page(_) => :dead_end
+  :redirect(_)                => :endless
+  :no_location(_) or :broken_location(_) or :correction(_) => :unknown
+  :revisit_with_no_original or :captured_later or :never_captured => :unknown
 }
 
 // What the trees rely on: each address reaches its end, and shares its target's end and fate.
@@ -138,19 +142,21 @@ pub fn on_day(all: [Capture], day: time.Date, error_pages: Set<Text> = Set()) ->
 
   entries = survey.on_day(all, day)
   routes = drainage.routes(entries.map(entry => entry.next))
+  found = entries.map(entry => findings.of(entry, error_pages))
   List.filled_by(entries.size, at => {
     end = routes[at].end
     Place {
       entry: entries[at],
+      finding: found[at],
       end,
-      fate: fate_at(entries[end], error_pages),
+      fate: fate_at(found[end]),
       years_apart: gaps.years_apart(entries[at], entries),
     }
   })
 }
 
 // Naming more error pages, or fewer, can only change the fates of the addresses that end at those
-// pages, and only between a page and a dead end.
+// pages, and only between a page and a dead end. It only changes the findings of those pages.
 pub proof fn naming_changes_nothing_else(
   all: [Capture],
   day: time.Date,
@@ -161,7 +167,9 @@ pub proof fn naming_changes_nothing_else(
       and on_day(all, day, named_after) returns after {
     after.size == before.size and every at, place in before {
       end = before[place.end].entry.address
-      after[at] == Place { ..place, fate: after[at].fate }
+      after[at] == Place { ..place, fate: after[at].fate, finding: after[at].finding }
+        and (after[at].finding == place.finding
+          or (place.end == at and after[at].fate != place.fate))
         and if after[at].fate != place.fate {
           named_before.has(end) != named_after.has(end)
             and place.fate is :page | :dead_end

@@ -1,8 +1,7 @@
 // The words that the picture shows for a node.
 import time
-import ./captures { Capture, is_redirect }
 import ./fans { Node }
-import ./fates { Fate, Place }
+import ./fates { Place }
 import ./likeness
 
 const max_name_size = 56
@@ -39,27 +38,20 @@ fn shortened(name: Str) -> Text {
   "{name.first_bytes(max_name_size / 2)}…{name.last_bytes(max_name_size / 2 - 1)}"
 }
 
-// The members of a fan share their fate, their status and any reason for being unknown, so the
-// first can speak for all.
+// The members of a fan share their finding, so the first can speak for all.
 fn detail(members: [Place]) -> Text {
-  match members[0].entry.evidence {
-    :never_captured => "never captured"
-    :captured_later => "not captured until later"
-    :captured(capture) => "{what_was_captured(capture, members[0].fate)} · {when_captured(members)}"
-  }
-}
-
-fn what_was_captured(capture: Capture, fate: Fate) -> Text {
-  status = capture.status else return "revisit with no original"
-  note = match capture.location {
-    :absent if is_redirect(status) => " with no location"
-    :absent if fate is :dead_end and status < 400 => " error page"
-    :correction => " that only corrects a spelling"
-    :broken => " with a broken location"
-    :absent | :target(_) => ""
+  shown = match members[0].finding {
+    :never_captured => return "never captured"
+    :captured_later => return "not captured until later"
+    :page(status) | :error(status) | :redirect(status) => "{status}"
+    :error_page(status) => "{status} error page"
+    :no_location(status) => "{status} with no location"
+    :broken_location(status) => "{status} with a broken location"
+    :correction(status) => "{status} that only corrects a spelling"
+    :revisit_with_no_original => "revisit with no original"
   }
 
-  "{status}{note}"
+  "{shown} · {when_captured(members)}"
 }
 
 fn when_captured(members: [Place]) -> Text {

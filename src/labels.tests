@@ -1,3 +1,4 @@
+import ./captures { Capture }
 import ./fates
 import ./helpers { answer, date, redirect }
 
