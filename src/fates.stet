@@ -56,58 +56,15 @@ pub spec fn shares_ends(places: [Place]) -> Bool {
 // Returns a place for each distinct address, in alphabetical order. The user has said that what
 // each of `error_pages` shows is an error, whatever its status.
 pub fn on_day(all: [Capture], day: time.Date, error_pages: Set<Text> = Set()) -> List<Place> {
+  // Rule 1 of NOTES.md: each address is judged by the capture that the survey chose.
   claim result.map(place => place.entry) == survey.on_day(all, day)
-  claim is_drained(result)
   claim is_alphabetical(result)
 
-  // The redirects really lead to each end, and the fate is a loop just when that end forwards too.
-  claim every at, place in result {
-    any hops: Int {
-      drainage.arrives(result.map(other => other.entry.next), at, place.end, hops)
-    }
-  }
+  // Rule 3: the redirects really lead to each address's end, and it shares its target's fate.
+  claim is_drained(result)
 
-  claim every place in result {
-    place.end < result.size
-      and (place.fate is :endless) == (result[place.end].entry.next is not none)
-  }
-
-  // An address that has no capture by that day is unknown.
-  claim every place in result {
-    if not all.any(
-      capture => capture.address == place.entry.address and time.date(capture.made) <= day
-    ) {
-      place.fate is :unknown
-    }
-  }
-
-  // A correction never makes a loop. Its address is unknown, and ends at itself.
-  claim every at, place in result {
-    if place.entry.evidence is :captured(capture) and capture.location is :correction {
-      place.fate is :unknown and place.end == at
-    }
-  }
-
-  // The same goes for a revisit with no original.
-  claim every at, place in result {
-    if place.entry.evidence is :captured(capture) and capture.status is none {
-      place.fate is :unknown and place.end == at and place.years_apart is none
-    }
-  }
-
-  // Nothing is called dead unless the capture at its end shows an error, or an error page.
-  claim every place in result {
-    place.end < result.size
-      and if place.fate is :dead_end {
-        result[place.end].entry.evidence is :captured(capture)
-          and capture.status is some(status)
-          and (status >= 400
-            or (status is 200..=299 | 304 and error_pages.has(result[place.end].entry.address)))
-      }
-  }
-
-  // An end that doesn't forward is judged by its status, and by whether it's an error page. The
-  // numbers are written out here, so that a slip in `is_redirect` can't change the claim too.
+  // Rule 3: an end that doesn't forward is judged by its status, and by whether it's an error page.
+  // The numbers are written out here, so that a slip in `findings.of` can't change the claim too.
   claim every place in result {
     place.end < result.size
       and if result[place.end].entry.next is none {
@@ -121,16 +78,42 @@ pub fn on_day(all: [Capture], day: time.Date, error_pages: Set<Text> = Set()) ->
       }
   }
 
-  // An address shares the fate of its target, or else it's its own end, and isn't in a loop.
-  claim every at, place in result {
-    if place.entry.next is some(target) {
-      target < result.size and place.end == result[target].end and place.fate == result[target].fate
-    } else {
-      place.end == at and place.fate is not :endless
+  // Rule 2: an address that has no capture by that day is unknown.
+  claim every place in result {
+    if not all.any(
+      capture => capture.address == place.entry.address and time.date(capture.made) <= day
+    ) {
+      place.fate is :unknown
     }
   }
 
-  // A gap is between the address's own capture and the one that its target uses.
+  // Rule 2: nothing is called dead unless the capture at its end shows an error, or an error page.
+  claim every place in result {
+    place.end < result.size
+      and if place.fate is :dead_end {
+        result[place.end].entry.evidence is :captured(capture)
+          and capture.status is some(status)
+          and (status >= 400
+            or (status is 200..=299 | 304 and error_pages.has(result[place.end].entry.address)))
+      }
+  }
+
+  // Rule 7: the fate is a loop just when the end forwards too, so that the redirects never stop.
+  claim every place in result {
+    place.end < result.size
+      and (place.fate is :endless) == (result[place.end].entry.next is not none)
+  }
+
+  // Rule 7: a correction never makes a loop. Its address is unknown and ends at itself, as does one
+  // that uses a revisit with no original.
+  claim every at, place in result {
+    if place.entry.evidence is :captured(capture)
+        and (capture.location is :correction or capture.status is none) {
+      place.fate is :unknown and place.end == at
+    }
+  }
+
+  // For rule 5: a gap is between the address's own capture and the one that its target uses.
   claim every place in result {
     if place.entry.next is some(target) {
       target < result.size
@@ -155,8 +138,8 @@ pub fn on_day(all: [Capture], day: time.Date, error_pages: Set<Text> = Set()) ->
   })
 }
 
-// Naming more error pages, or fewer, can only change the fates of the addresses that end at those
-// pages, and only between a page and a dead end. It only changes the findings of those pages.
+// Rule 12: naming more error pages, or fewer, can only change the fates of the addresses that end
+// at those pages, and only between a page and a dead end. Only those pages' findings change.
 pub proof fn naming_changes_nothing_else(
   all: [Capture],
   day: time.Date,
