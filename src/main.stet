@@ -6,9 +6,11 @@ import system
 import time
 import ./address
 import ./captures
-import ./cdx { Contents }
 import ./fans
 import ./fates
+import ./input/cdx_file
+import ./input/contents { BadLine, Contents }
+import ./input/csv_file
 import ./listing
 import ./picture
 import ./revisits
@@ -77,8 +79,8 @@ fn report_count(what: Str, count: Int) {
 }
 
 fn parse(text: Str, edit broken_lines: List<Size>) -> Contents {
-  if cdx.has_header(text) { return cdx.parse(text, edit broken_lines) }
-  Contents { captures: captures.parse(text, edit broken_lines) }
+  if cdx_file.has_header(text) { return cdx_file.parse(text, edit broken_lines) }
+  Contents { captures: csv_file.parse(text, edit broken_lines) }
 }
 
 fn read_captures(file: cli.FileOrDash, name: Str?) -> Contents {
@@ -91,7 +93,7 @@ fn read_captures(file: cli.FileOrDash, name: Str?) -> Contents {
   contents = parse(text, edit broken_lines) catch e {
     warn_of_broken_locations(broken_lines, name)
     message = match e {
-      captures.BadRow(row) => about_line(name, row.line, row.problem.message)
+      BadLine(bad) => about_line(name, bad.line, bad.message)
       csv.ParseError(error) => about_line(name, error.line, "{error.kind.message()}")
     }
 
@@ -118,7 +120,7 @@ fn may_write_to(out: cli.File) -> Bool {
 
   // Captures can pass that test, since a CSV file's first column may be named <svg.
   text = io.read(out.path()).utf8_lossy()
-  not cdx.has_header(text) and not captures.has_header(text)
+  not cdx_file.has_header(text) and not csv_file.has_header(text)
 }
 
 // Reads just the start, since the file may be a whole archive.

@@ -1,5 +1,7 @@
 import random
-import ./helpers { answer, redirect, revisit }
+import ../helpers { answer, redirect, revisit }
+
+type FieldProblem = capture_fields.Problem
 
 fn parse_file(text: Str) -> Contents {
   var broken_lines = List<Size>()
@@ -46,33 +48,33 @@ test "nothing is quoted, and only a space ends a field" {
 
 test "a bad CDX header is refused, wherever it is" {
   (letters, problem) = each(
-    (each("", "A b s r", "a B s r", "a b S r", "a b s R"), Problem.bad_cdx_header),
+    (each("", "A b s r", "a B s r", "a b S r", "a b s R"), Problem.bad_header),
     ("a b s r m k {each("a", "b", "s", "r", "m", "k")}", Problem.repeated_letter),
   )
   before = each(0..2)
-  expect parse_file("{" CDX a b s r\n".repeat(before)} CDX {letters}") fails BadRow(bad)
-    and bad == BadRow { line: before + 1, problem }
+  expect parse_file("{" CDX a b s r\n".repeat(before)} CDX {letters}") fails BadLine(bad)
+    and bad == problem.at(before + 1)
 }
 
-expect parse_file("\nCDX a b s r digest") fails BadRow { line: 2, problem: :bad_cdx_header }
+expect parse_file("\nCDX a b s r digest") fails BadLine(bad) and bad == Problem.bad_header.at(2)
 
 test "a bad CDX row is refused, with its line" {
-  (row, problem) = each(
-    ("http://a.org/ 20010203000000 - 200", Problem.wrong_field_count),
-    ("http://a.org/a b 20010203000000 - 200 -", Problem.wrong_field_count),
-    ("dns:a.org 20010203000000 text/dns -", Problem.wrong_field_count),
-    ("CDX a b s r digest", Problem.wrong_field_count),
-    ("- 20010203000000 - 200 -", Problem.bad_url),
-    ("dnsx:a.org 20010203000000 - 200 -", Problem.bad_url),
-    ("/x 20010203000000 warc/revisit - -", Problem.bad_url),
-    ("http://a.org/ 2001 warc/revisit - -", Problem.bad_timestamp),
-    ("http://a.org/ - - 200 -", Problem.bad_timestamp),
-    ("http://a.org/ 20010203000000 - 0 -", Problem.bad_status),
-    ("http://a.org/ 20010203000000 warc/revisit 600 -", Problem.bad_status),
-    ("http://a.org/ 20010203000000 - 301 /x\r/y", Problem.bad_location),
+  (row, message) = each(
+    ("http://a.org/ 20010203000000 - 200", Problem.wrong_field_count.message),
+    ("http://a.org/a b 20010203000000 - 200 -", Problem.wrong_field_count.message),
+    ("dns:a.org 20010203000000 text/dns -", Problem.wrong_field_count.message),
+    ("CDX a b s r digest", Problem.wrong_field_count.message),
+    ("- 20010203000000 - 200 -", FieldProblem.bad_url.message),
+    ("dnsx:a.org 20010203000000 - 200 -", FieldProblem.bad_url.message),
+    ("/x 20010203000000 warc/revisit - -", FieldProblem.bad_url.message),
+    ("http://a.org/ 2001 warc/revisit - -", FieldProblem.bad_timestamp.message),
+    ("http://a.org/ - - 200 -", FieldProblem.bad_timestamp.message),
+    ("http://a.org/ 20010203000000 - 0 -", FieldProblem.bad_status.message),
+    ("http://a.org/ 20010203000000 warc/revisit 600 -", FieldProblem.bad_status.message),
+    ("http://a.org/ 20010203000000 - 301 /x\r/y", FieldProblem.line_break_in_location.message),
   )
-  expect parse_rows("dns:a.org - - - -\r\n\n{row}\n") fails BadRow(bad)
-    and bad == BadRow { line: 4, problem }
+  expect parse_rows("dns:a.org - - - -\r\n\n{row}\n") fails BadLine(bad)
+    and bad == BadLine { line: 4, message }
 }
 
 test "a bookkeeping url is set aside, whatever its other fields are" {

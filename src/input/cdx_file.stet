@@ -1,7 +1,15 @@
 // Reads a crawler's CDX index of captures.
-import ./captures { BadRow, Capture, Problem }
+import ../captures { Capture }
+import ./capture_fields
+import ./contents { BadLine, Contents }
 
-pub data Contents { captures: List<Capture> = [], set_aside: Int = 0 }
+table Problem       | message: Str {
+  bad_header        | "a CDX header must have a letter for each field, including a, b, s and r"
+  repeated_letter   | "a CDX header can only have one each of the letters a, b, s, r, m and k"
+  wrong_field_count | "a row has a different number of fields than its header"
+}
+
+fn Problem.at(self, line: Int) -> BadLine { BadLine { line, message: @message } }
 
 const letters_read: [Str; 6] = ["a", "b", "s", "r", "m", "k"]
 
@@ -35,12 +43,18 @@ pub fn parse(text: Str, edit broken_lines: List<Size>) -> Contents {
     if written.is_blank() { continue }
     (line, fields) = (at + 1, fields_of(written))
     if is_header(fields) {
-      latest_header = parse_header(fields[1..]) catch problem { fail BadRow { line, problem } }
+      latest_header = parse_header(fields[1..]) catch problem { fail problem.at(line) }
       continue
     }
 
-    header = latest_header else fail BadRow { line, problem: :bad_cdx_header }
-    row = parse_row(fields, header) catch problem { fail BadRow { line, problem } }
+    header = latest_header else fail Problem.bad_header.at(line)
+    row = parse_row(fields, header) catch e {
+      fail match e {
+        Problem(problem) => problem.at(line)
+        capture_fields.Problem(problem) => problem.at(line)
+      }
+    }
+
     if take row is some(capture) {
       if capture.location is :broken { broken_lines.push(line) }
       contents.captures.push(capture)
@@ -81,10 +95,10 @@ fn parse_header(letters: [Str]) -> Header {
 
   Header {
     size: letters.size,
-    url: letters.find("a") else fail Problem.bad_cdx_header,
-    timestamp: letters.find("b") else fail Problem.bad_cdx_header,
-    status: letters.find("s") else fail Problem.bad_cdx_header,
-    location: letters.find("r") else fail Problem.bad_cdx_header,
+    url: letters.find("a") else fail Problem.bad_header,
+    timestamp: letters.find("b") else fail Problem.bad_header,
+    status: letters.find("s") else fail Problem.bad_header,
+    location: letters.find("r") else fail Problem.bad_header,
     media_type: letters.find("m"),
     digest: letters.find("k"),
   }
@@ -98,7 +112,7 @@ fn parse_row(fields: [Str], header: Header) -> Capture? {
   is_revisit = field_at(fields, header.media_type) == "warc/revisit"
   if has_bookkeeping_scheme(url) or (status.is_empty() and not is_revisit) { return none }
 
-  capture = captures.parse_fields(
+  capture = capture_fields.parse(
     url,
     field_at(fields, header.timestamp),
     if status.is_empty() { none } else { status },

@@ -1,5 +1,8 @@
 import random
-import ./helpers { answer, date, redirect }
+import time
+import ../helpers { answer, date, redirect }
+
+type FieldProblem = capture_fields.Problem
 
 fn parse_file(text: Str) -> List<Capture> {
   var broken_lines = List<Size>()
@@ -48,10 +51,8 @@ test "extra columns never change what's read" (extras: List<(Extra, u8)>) {
 
 test "a column that's read can't be named twice" {
   name = each("url", " Timestamp", "STATUS", "location")
-  expect parse_file("url,timestamp,status,location,{name}\n") fails BadRow {
-    line: 1,
-    problem: :repeated_column,
-  }
+  expect parse_file("url,timestamp,status,location,{name}\n") fails BadLine(bad)
+    and bad == Problem.repeated_column.at(1)
 }
 
 test "each form of timestamp is read as UTC" {
@@ -66,19 +67,21 @@ test "only a redirect with a location has a target" {
 
 test "a bad row is refused, with its line" {
   (row, problem) = each(
-    ("/x,2001-02-03,200,", Problem.bad_url),
-    ("http://a.org/,2001-02-30,200,", Problem.bad_timestamp),
-    ("http://a.org/,20010203250000,200,", Problem.bad_timestamp),
-    ("http://a.org/,,200,", Problem.bad_timestamp),
-    ("http://a.org/,2001-02-03,-,", Problem.bad_status),
-    ("http://a.org/,2001-02-03,600,", Problem.bad_status),
-    ("http://a.org/,2001-02-03,301,\"http://\r/x\"", Problem.bad_location),
+    ("/x,2001-02-03,200,", FieldProblem.bad_url),
+    ("http://a.org/,2001-02-30,200,", FieldProblem.bad_timestamp),
+    ("http://a.org/,20010203250000,200,", FieldProblem.bad_timestamp),
+    ("http://a.org/,,200,", FieldProblem.bad_timestamp),
+    ("http://a.org/,2001-02-03,-,", FieldProblem.bad_status),
+    ("http://a.org/,2001-02-03,600,", FieldProblem.bad_status),
+    ("http://a.org/,2001-02-03,301,\"http://\r/x\"", FieldProblem.line_break_in_location),
   )
-  expect parse_rows("http://a.org/,2001-02-03,200,\n\n{row}") fails BadRow(bad)
-    and bad == BadRow { line: 4, problem }
+  expect parse_rows("http://a.org/,2001-02-03,200,\n\n{row}") fails BadLine(bad)
+    and bad == problem.at(4)
 }
 
-expect parse_file(each("", "url,timestamp,status\n")) fails BadRow { line: 1, problem: :bad_header }
+expect parse_file(each("", "url,timestamp,status\n")) fails BadLine(bad)
+  and bad == Problem.bad_header.at(1)
+
 expect parse_rows("http://a.org/,2001-02-03") fails csv.ParseError { line: 2, .. }
 expect parse_rows("http://a.org/,2001-02-03,301,/a,b") fails csv.ParseError { line: 2, .. }
 
@@ -95,7 +98,7 @@ fn check_damage(rows: Str, at: Int, inserted: Str) {
   damaged = "{rows[..at]}{inserted}{rows[at + 1..]}"
   all = parse_rows(damaged) catch e {
     line = match e {
-      BadRow(bad) => bad.line
+      BadLine(bad) => bad.line
       csv.ParseError(error) => error.line
     }
 
@@ -152,7 +155,7 @@ test "a bad row is reported wherever it is, even before another" {
     "url,timestamp,status,location",
   )
   (before, after) = (each(0..3), each("", sound_rows, "{sound_rows}{bad}"))
-  expect parse_rows("{sound_rows.repeat(before)}{bad}\n{after}") fails BadRow(row)
+  expect parse_rows("{sound_rows.repeat(before)}{bad}\n{after}") fails BadLine(row)
     and row.line == 2 + 3 * before
 }
 
@@ -163,20 +166,18 @@ test "two stray quotes can't hide a row" {
     "\"http://a.org/x,2001-02-03,200,,\nhttp://a.org/y\",2001-02-03,404,,",
     "http://a.org/x,2001-02-03,200,,\"a disk\nhttp://a.org/y,2001-02-03,404,,3.5\"",
   )
-  expect parse_file("url,timestamp,status,location,note\n{rows}") fails BadRow {
-    line: 2,
-    problem: :hidden_row,
-  }
+  expect parse_file("url,timestamp,status,location,note\n{rows}") fails BadLine(bad)
+    and bad == Problem.hidden_row.at(2)
 
   expect parse_file(
     "url,timestamp,status,location,\"note\nhttp://a.org/,2001-02-03T04:05:06Z,200,,3.5\""
-  ) fails BadRow { line: 1, problem: :hidden_row }
+  ) fails BadLine(bad) and bad == Problem.hidden_row.at(1)
 }
 
 test "two stray quotes can't hide a row that has a mistake" {
   expect parse_file(
     "url,timestamp,status,location,note\nhttp://a.org/x,2001-02-03,200,,\"\nhttp://a.org/x,2002-02-03 10:00,404,,\""
-  ) fails BadRow { line: 2, problem: :hidden_row }
+  ) fails BadLine(bad) and bad == Problem.hidden_row.at(2)
 }
 
 // Each column has a name, a sound value and a faulty one.
@@ -200,21 +201,17 @@ test "stray quotes are refused in any column and order, even beside a faulty cel
       rows[0][quoted].insert(0, "\"")
       rows[row_count - 1][quoted].add("\"")
       lines = [header] + rows.map(cells => cells.join(","))
-      expect parse_file(lines.join(line_end)) fails BadRow { line: 2, .. }
+      expect parse_file(lines.join(line_end)) fails BadLine { line: 2, .. }
     }
   }
 }
 
 test "an address of several lines is refused" {
-  expect parse_rows("\"http://a.org/x\nhttp://a.org/y\",2001-02-03,200,") fails BadRow {
-    line: 2,
-    problem: :bad_url,
-  }
+  expect parse_rows("\"http://a.org/x\nhttp://a.org/y\",2001-02-03,200,") fails BadLine(bad)
+    and bad == FieldProblem.bad_url.at(2)
 
-  expect parse_rows("http://a.org/,2001-02-03,301,\"/x\n/y\"") fails BadRow {
-    line: 2,
-    problem: :bad_location,
-  }
+  expect parse_rows("http://a.org/,2001-02-03,301,\"/x\n/y\"") fails BadLine(bad)
+    and bad == FieldProblem.line_break_in_location.at(2)
 }
 
 test "a note may have several lines" {
