@@ -1,6 +1,5 @@
 // The command. This is the only module that reads or writes anything.
 import cli
-import csv
 import io
 import system
 import time
@@ -8,9 +7,8 @@ import ./address
 import ./captures
 import ./fans
 import ./fates
-import ./input/cdx_file
-import ./input/contents { BadLine, Contents }
-import ./input/csv_file
+import ./input/contents { Contents }
+import ./input/formats
 import ./listing
 import ./picture
 import ./revisits
@@ -47,15 +45,6 @@ fn about_line(name: Str?, line: Int, message: Str) -> Text {
   "{file}line {line}: {message}"
 }
 
-fn not_utf8(bytes: [u8], name: Str?) -> Failure {
-  at = bytes.find_invalid_utf8() else panic("the bytes aren't UTF-8")
-  line = 1 + bytes[..at].count(byte => byte == '\n')
-  Failure {
-    trouble: :bad_captures,
-    message: about_line(name, line, "the captures aren't UTF-8 text"),
-  }
-}
-
 fn read_all_captures(files: [cli.FileOrDash]) -> List<captures.Capture> {
   if files.count(file => file.path() is none) > 1 {
     fail Failure { trouble: :bad_arguments, message: "- can only be given once" }
@@ -65,7 +54,7 @@ fn read_all_captures(files: [cli.FileOrDash]) -> List<captures.Capture> {
   for file in files {
     contents = read_captures(file, if files.size > 1 { some(file.text()) } else { none })
     set_aside += contents.set_aside
-    all.append(contents.captures)
+    all.append(contents.into_captures())
   }
 
   revisits.resolve(edit all)
@@ -78,29 +67,18 @@ fn report_count(what: Str, count: Int) {
   if count > 0 { io.print_error("basins: {what}: {count}") }
 }
 
-fn parse(text: Str, edit broken_lines: List<Size>) -> Contents {
-  if cdx_file.has_header(text) { return cdx_file.parse(text, edit broken_lines) }
-  Contents { captures: csv_file.parse(text, edit broken_lines) }
-}
-
 fn read_captures(file: cli.FileOrDash, name: Str?) -> Contents {
   bytes = io.reader_or_stdin(file.path()).read_all() catch e {
     fail Failure { trouble: :bad_arguments, message: "{e}" }
   }
 
-  text = bytes.utf8() else fail not_utf8(bytes, name)
-  var broken_lines = List<Size>()
-  contents = parse(text, edit broken_lines) catch e {
-    warn_of_broken_locations(broken_lines, name)
-    message = match e {
-      BadLine(bad) => about_line(name, bad.line, bad.message)
-      csv.ParseError(error) => about_line(name, error.line, "{error.kind.message()}")
-    }
-
-    fail Failure { trouble: :bad_captures, message }
+  var contents = Contents()
+  formats.parse(bytes, edit contents) catch bad {
+    warn_of_broken_locations(contents.broken_lines, name)
+    fail Failure { trouble: :bad_captures, message: about_line(name, bad.line, bad.message) }
   }
 
-  warn_of_broken_locations(broken_lines, name)
+  warn_of_broken_locations(contents.broken_lines, name)
   contents
 }
 
@@ -119,8 +97,7 @@ fn may_write_to(out: cli.File) -> Bool {
   if not standard_streams.has(out.text()) and not is_empty_or_output(out.path()) { return false }
 
   // Captures can pass that test, since a CSV file's first column may be named <svg.
-  text = io.read(out.path()).utf8_lossy()
-  not cdx_file.has_header(text) and not csv_file.has_header(text)
+  not formats.has_header(io.read(out.path()))
 }
 
 // Reads just the start, since the file may be a whole archive.

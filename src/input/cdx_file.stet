@@ -24,22 +24,20 @@ pub fn has_header(text: Str) -> Bool {
   line.words().first() == "CDX" and not line.has(',')
 }
 
-// Returns the captures in the file's order. It adds the line of each row with a broken location to
-// `broken_lines`, even if a later row makes it fail.
-pub fn parse(text: Str, edit broken_lines: List<Size>) -> Contents {
+// Adds each row's capture, or sets the row aside, as far as the first bad line.
+pub fn parse(text: Str, edit contents: Contents) {
   // No row is lost: if the file is accepted, each has made a capture or been counted as set aside.
   claim if succeeds {
-    result.captures.size + result.set_aside == text.lines().count(line => is_row(line))
+    contents.row_count() == (old contents).row_count() + text.lines().count(line => is_row(line))
   }
 
   claim if succeeds { parse_row never failed and parse_header never failed }
-  claim if succeeds {
-    broken_lines.size
-      == (old broken_lines).size + result.captures.count(capture => capture.location is :broken)
-  }
 
-  var contents = Contents {}, latest_header: Header? = none
+  var latest_header: Header? = none
   for at, written in text.lines() {
+    invariant contents.row_count()
+      == (old contents).row_count() + text.lines()[..at].count(line => is_row(line))
+
     if written.is_blank() { continue }
     (line, fields) = (at + 1, fields_of(written))
     if is_header(fields) {
@@ -55,15 +53,8 @@ pub fn parse(text: Str, edit broken_lines: List<Size>) -> Contents {
       }
     }
 
-    if take row is some(capture) {
-      if capture.location is :broken { broken_lines.push(line) }
-      contents.captures.push(capture)
-    } else {
-      contents.set_aside += 1
-    }
+    if take row is some(capture) { contents.add(capture, line) } else { contents.set_row_aside() }
   }
-
-  contents
 }
 
 spec fn is_row(line: Str) -> Bool { not line.is_blank() and not is_header(fields_of(line)) }

@@ -4,8 +4,9 @@ import ../helpers { answer, redirect, revisit }
 type FieldProblem = capture_fields.Problem
 
 fn parse_file(text: Str) -> Contents {
-  var broken_lines = List<Size>()
-  parse(text, edit broken_lines)
+  var contents = Contents()
+  parse(text, edit contents)
+  contents
 }
 
 fn parse_rows(rows: Str) -> Contents { parse_file(" CDX a b m s r\n{rows}") }
@@ -37,8 +38,9 @@ test "fields are found by their letters, in any order and with any spacing" (see
     text.add("{indent}{fields.map(field => field.1).join(gap)}{line_end}")
   }
 
-  expect parse_file(text)
-    == Contents { captures: List.filled(3, redirect("/x", "2001-02-03", "/y")) }
+  contents = parse_file(text)
+  expect contents.captures == List.filled(3, redirect("/x", "2001-02-03", "/y"))
+  expect contents.set_aside == 0
 }
 
 test "nothing is quoted, and only a space ends a field" {
@@ -77,20 +79,22 @@ test "a bad CDX row is refused, with its line" {
     and bad == BadLine { line: 4, message }
 }
 
+fn expect_one_set_aside(contents: Contents) {
+  expect contents.set_aside == 1
+  expect contents.captures.is_empty() and contents.broken_lines.is_empty()
+}
+
 test "a bookkeeping url is set aside, whatever its other fields are" {
   scheme = each("dns:", "filedesc:", "metadata:", "urn:", "warcinfo:", "whois:")
   url = each("{scheme}", "{scheme.upper_ascii()}//a.org/")
   rest = each("never ? 1 ///b", "20010203000000 - 301 ///b", "20010203000000 warc/revisit - -")
-  var broken_lines = List<Size>()
-  expect parse(" CDX a b m s r\n{url} {rest}", edit broken_lines) == Contents { set_aside: 1 }
-  expect broken_lines.is_empty()
+  expect_one_set_aside(parse_rows("{url} {rest}"))
   expect parse_rows("http://a.org/{scheme} 20010203000000 - 301 {scheme}x").set_aside == 0
 }
 
 test "a row with no status is set aside, unless it's a revisit" {
-  expect parse_rows("bad never {each("text/html", "-", "WARC/Revisit")} - /x")
-    == Contents { set_aside: 1 }
-  expect parse_file("CDX a b s r\nhttp://a.org/ 20010203000000 - -") == Contents { set_aside: 1 }
+  expect_one_set_aside(parse_rows("bad never {each("text/html", "-", "WARC/Revisit")} - /x"))
+  expect_one_set_aside(parse_file("CDX a b s r\nhttp://a.org/ 20010203000000 - -"))
 }
 
 test "a revisit's location only counts if it has a status of its own" {

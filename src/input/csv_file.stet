@@ -3,7 +3,7 @@ import csv
 import ../address
 import ../captures { Capture }
 import ./capture_fields
-import ./contents { BadLine }
+import ./contents { BadLine, Contents }
 
 table Problem     | message: Str {
   bad_header      | "the first row must name the columns url, timestamp, status and location"
@@ -16,26 +16,24 @@ fn Problem.at(self, line: Int) -> BadLine { BadLine { line, message: @message } 
 const columns: [Str; 4] = ["url", "timestamp", "status", "location"]
 const cell_ends = ascii_set(",\n")
 
-// Returns a capture for each row, in the file's order. It adds the line of each row with a broken
-// location to `broken_lines`, even if a later row makes it fail.
-pub fn parse(text: Str, edit broken_lines: List<Size>) -> List<Capture> {
+// Adds a capture for each row, as far as the first bad one.
+pub fn parse(text: Str, edit contents: Contents) {
   // No row is skipped: if the file is accepted, each row after the header has made a capture.
   spec rows = csv.table_of(csv.without_bom(text, true), ',')
-  claim if succeeds { result.size == rows.size - 1 }
-  claim if succeeds { parse_row never failed }
   claim if succeeds {
-    broken_lines.size
-      == (old broken_lines).size + result.count(capture => capture.location is :broken)
+    contents.captures.size == (old contents).captures.size + rows.size - 1
   }
+
+  claim if succeeds { parse_row never failed }
 
   // This isn't a `named_reader`, which would refuse two ignored columns that have one name.
   var reader = csv.reader(text, ',')
   if not reader.next() { fail Problem.bad_header.at(reader.line) }
   names = parse_header(reader.row) catch problem { fail problem.at(reader.line) }
 
-  var all = List<Capture>()
   while reader.next() {
-    invariant all.size + csv.table_of(reader.remaining(), ',').size == rows.size - 1
+    invariant contents.captures.size + csv.table_of(reader.remaining(), ',').size
+      == (old contents).captures.size + rows.size - 1
 
     if reader.row.size != names.size {
       fail csv.ParseError { line: reader.line, kind: :wrong_cell_count }
@@ -48,11 +46,8 @@ pub fn parse(text: Str, edit broken_lines: List<Size>) -> List<Capture> {
       }
     }
 
-    if capture.location is :broken { broken_lines.push(reader.line) }
-    all.push(capture)
+    contents.add(capture, reader.line)
   }
-
-  all
 }
 
 // Whether the text starts as a file of captures does, whatever its rows are like.

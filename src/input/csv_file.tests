@@ -5,8 +5,9 @@ import ../helpers { answer, date, redirect }
 type FieldProblem = capture_fields.Problem
 
 fn parse_file(text: Str) -> List<Capture> {
-  var broken_lines = List<Size>()
-  parse(text, edit broken_lines)
+  var contents = Contents()
+  parse(text, edit contents)
+  contents.into_captures()
 }
 
 fn parse_rows(rows: Str) -> List<Capture> { parse_file("url,timestamp,status,location\n{rows}") }
