@@ -10,6 +10,7 @@ import ./fates
 import ./input/contents { Contents }
 import ./input/formats
 import ./listing
+import ./overwriting
 import ./picture
 import ./revisits
 
@@ -87,26 +88,31 @@ fn warn_of_broken_locations(lines: [Size], name: Str?) {
   for line in lines { io.print_error("basins: {about_line(name, line, warning)}") }
 }
 
-// The output is added to these as if it were printed, even if the shell has sent them to a file.
-const standard_streams: [Str; 4] = ["/dev/stdout", "/dev/stderr", "/dev/fd/1", "/dev/fd/2"]
-
 // This looks inside the file, since captures that are piped in have no name to compare with it.
 fn may_write_to(out: cli.File) -> Bool {
-  stat = io.stat(out.path()) else return true
-  if stat.kind is not :file { return true }
-  if not standard_streams.has(out.text()) and not is_empty_or_output(out.path()) { return false }
+  path = out.path()
+  match overwriting.destination(out.text(), io.stat(path)) {
+    // There's nothing to lose.
+    :new_file | :not_a_file => true
 
-  // Captures can pass that test, since a CSV file's first column may be named <svg.
-  not formats.has_header(io.read(out.path()))
+    // Any file may be added to, as by `>> log`, except that it would spoil a file of captures.
+    :standard_stream => not holds_captures(path)
+
+    // The first test protects every file that the command couldn't have made. The second protects
+    // the captures that pass it: a CSV file whose first column's name begins with <svg.
+    :existing_file => is_empty_or_output(path) and not holds_captures(path)
+  }
 }
 
 // Reads just the start, since the file may be a whole archive.
 fn is_empty_or_output(path: Path) -> Bool {
   var reader = io.reader(path)
-  if reader.fill(listing.header.size + "\r\n".size) == 0 { return true }
-  start = reader.buffered().utf8_lossy()
-  start.starts_with("<svg") or start.lines().first() == listing.header
+  _ = reader.fill(overwriting.start_size)
+  overwriting.is_empty_or_output(reader.buffered())
 }
+
+// Reads it all, since a CSV file's header can be of any length.
+fn holds_captures(path: Path) -> Bool { formats.has_header(io.read(path)) }
 
 fn check_output_file(out: cli.File) {
   may_write = may_write_to(out) catch e {
