@@ -3,8 +3,8 @@ import cli
 import io
 import system
 import time
-import ./address
 import ./captures
+import ./error_pages
 import ./fans
 import ./fates
 import ./input/contents { Contents }
@@ -40,10 +40,35 @@ table Trouble   | exit_code: u8 {
 
 data Failure { trouble: Trouble, message: Text }
 
-// Words a message about a line. Its file only has a `name` if it's one of several.
-fn about_line(name: Str?, line: Int, message: Str) -> Text {
-  file = if name is some(given) { "{system.unquoted_line(given)}: " } else { "" }
-  "{file}line {line}: {message}"
+fn main() -> u8 {
+  options = cli.read<Options>("basins") catch e { return cli.report(e) }
+  run(options) catch failure {
+    return io.report(failure.trouble.exit_code, "basins: {system.unquoted_line(failure.message)}")
+  }
+
+  0
+}
+
+fn run(options: Options) {
+  named_pages = error_pages.parse(options.error_pages) catch bad {
+    message = "--error-page must be a whole address, such as http://example.org/sorry: {bad.url}"
+    fail Failure { trouble: :bad_arguments, message }
+  }
+
+  if options.out is some(out) { check_output_file(out) }
+  places = fates.on_day(read_all_captures(options.files), options.day, named_pages)
+  for page in error_pages.missing(named_pages, places) {
+    io.print_error("basins: error page not in the files: {page}")
+  }
+
+  rules = fans.Rules { fan_size: options.fan_size, gap_years: options.gap_years }
+  output = if options.list { listing.text(places) } else { picture.svg(places, options.day, rules) }
+
+  // The file may have been filled since, even by the pipeline that brought the captures.
+  if options.out is some(out) { check_output_file(out) }
+  io.save_or_print(options.out?.path(), add => add(output)) catch e {
+    fail Failure { trouble: :output_lost, message: "couldn't write the output: {e}" }
+  }
 }
 
 fn read_all_captures(files: [cli.FileOrDash]) -> List<captures.Capture> {
@@ -81,6 +106,12 @@ fn read_captures(file: cli.FileOrDash, name: Str?) -> Contents {
 
   warn_of_broken_locations(contents.broken_lines, name)
   contents
+}
+
+// Words a message about a line. Its file only has a `name` if it's one of several.
+fn about_line(name: Str?, line: Int, message: Str) -> Text {
+  file = if name is some(given) { "{system.unquoted_line(given)}: " } else { "" }
+  "{file}line {line}: {message}"
 }
 
 fn warn_of_broken_locations(lines: [Size], name: Str?) {
@@ -123,59 +154,4 @@ fn check_output_file(out: cli.File) {
     message = "--out would overwrite a file that isn't a picture or a list"
     fail Failure { trouble: :bad_arguments, message }
   }
-}
-
-// An argument's bad bytes arrive as escape characters, which would pass for part of an address.
-fn parse_url_argument(argument: Str) -> Text? {
-  bytes = system.raw_name_bytes(argument)
-  address.parse(try bytes.utf8())
-}
-
-// The set keeps the order in which they were first given.
-fn parse_error_pages(urls: [Text]) -> Set<Text> {
-  var pages = Set<Text>()
-  for url in urls {
-    page = parse_url_argument(url) else fail Failure {
-      trouble: :bad_arguments,
-      message: "--error-page must be a whole address, such as http://example.org/sorry: {url}",
-    }
-
-    pages.add(page)
-  }
-
-  pages
-}
-
-fn warn_of_missing_error_pages(error_pages: Set<Text>, places: [fates.Place]) {
-  proved require fates.is_alphabetical(places)
-
-  for page in error_pages {
-    if not fates.has_address(places, page) {
-      io.print_error("basins: error page not in the files: {page}")
-    }
-  }
-}
-
-fn run(options: Options) {
-  error_pages = parse_error_pages(options.error_pages)
-  if options.out is some(out) { check_output_file(out) }
-  places = fates.on_day(read_all_captures(options.files), options.day, error_pages)
-  warn_of_missing_error_pages(error_pages, places)
-  rules = fans.Rules { fan_size: options.fan_size, gap_years: options.gap_years }
-  output = if options.list { listing.text(places) } else { picture.svg(places, options.day, rules) }
-
-  // The file may have been filled since, even by the pipeline that brought the captures.
-  if options.out is some(out) { check_output_file(out) }
-  io.save_or_print(options.out?.path(), add => add(output)) catch e {
-    fail Failure { trouble: :output_lost, message: "couldn't write the output: {e}" }
-  }
-}
-
-fn main() -> u8 {
-  options = cli.read<Options>("basins") catch e { return cli.report(e) }
-  run(options) catch failure {
-    return io.report(failure.trouble.exit_code, "basins: {system.unquoted_line(failure.message)}")
-  }
-
-  0
 }
