@@ -144,10 +144,10 @@ pub fn trees(places: [Place], rules: Rules) -> List<Tree> {
     every node in tree.nodes { node.is_truthful(tree.fate, places, rules) }
   }
 
-  folder = Folder { places, rules, forest: forest.of(places) }
-  groups = folder.fold(folder.forest.outlets)
-  var all = groups.map(outlets => folder.tree(outlets))
-  proof each_is_drawn_once(folder, groups, all)
+  builder = TreeBuilder { places, rules, forest: forest.of(places) }
+  groups = builder.fold(builder.forest.outlets)
+  var all = groups.map(outlets => builder.tree(outlets))
+  proof each_is_drawn_once(builder, groups, all)
   all.sort_by(tree => -tree.count())
 
   proof counts_add_up(all, places.size)
@@ -178,13 +178,14 @@ spec fn joins_distant_captures(places: [Place], at: Size, rules: Rules) -> Bool 
     and gaps.are_apart(places[at].entry.evidence, places[target].entry.evidence, rules.gap_years)
 }
 
-// Addresses that are folded as a whole: those of a loop, or else just one.
-type Unit = List<Size>
+// A candidate for folding: the position of one address, or those of a whole loop in their order.
+type AddressOrLoop = List<Size>
 
-type Folder { places: [Place], rules: Rules, forest: Forest }
+// What it takes to fold the forest and grow its trees. Nothing changes it.
+type TreeBuilder { places: [Place], rules: Rules, forest: Forest }
 
 // Whether the tree has its outlets, and has each other address as often as the one that it feeds.
-spec fn Folder.is_grown_from(self, outlets: [Unit], tree: Tree) -> Bool {
+spec fn TreeBuilder.is_grown_from(self, outlets: [AddressOrLoop], tree: Tree) -> Bool {
   every address: Size {
     times_in_nodes(tree.nodes, address)
       == times_in(outlets, address)
@@ -193,7 +194,7 @@ spec fn Folder.is_grown_from(self, outlets: [Unit], tree: Tree) -> Bool {
 }
 
 // Builds one tree from outlets that were folded together. It works outward without recursion.
-fn Folder.tree(self, outlets: [Unit]) -> Tree {
+fn TreeBuilder.tree(self, outlets: [AddressOrLoop]) -> Tree {
   proved require @forest.has_each_feeder_once(@places), @is_alike(outlets)
   proved require fates.shares_ends(@places),
     every outlet in outlets { forest.is_outlet(@places, outlet) }
@@ -234,7 +235,7 @@ fn Folder.tree(self, outlets: [Unit]) -> Tree {
 
 // Loops that are folded together have a node for their first members, one for their second, and so
 // on.
-fn Folder.outlet_nodes(self, outlets: [Unit]) -> List<Node> {
+fn TreeBuilder.outlet_nodes(self, outlets: [AddressOrLoop]) -> List<Node> {
   proved require @is_alike(outlets), every outlet in outlets { forest.is_outlet(@places, outlet) }
   claim @are_truthful(result, @places[outlets[0][0]].fate)
   claim is_joined_so_far(result, 0, result.size, @places)
@@ -256,7 +257,7 @@ fn Folder.outlet_nodes(self, outlets: [Unit]) -> List<Node> {
 }
 
 // The nodes that feed `node`, with the largest flow first.
-fn Folder.feeder_nodes(self, node: Node) -> List<Node> {
+fn TreeBuilder.feeder_nodes(self, node: Node) -> List<Node> {
   proved require @forest.has_each_feeder_once(@places)
   claim every feeder in result { feeder.fits_form(@places) and feeder.feeders.is_empty() }
   claim every feeder in result { @is_uniform(feeder) and feeder.drains_into(node, @places) }
@@ -271,8 +272,8 @@ fn Folder.feeder_nodes(self, node: Node) -> List<Node> {
       }
   }
 
-  units = @incoming(node)
-  groups = @fold(units)
+  candidates = @incoming(node)
+  groups = @fold(candidates)
   var feeders = groups.map(group => @feeder_node(group))
   prove every address: Size {
     times_in_nodes(feeders, address)
@@ -284,7 +285,7 @@ fn Folder.feeder_nodes(self, node: Node) -> List<Node> {
   prove every i, feeder in feeders {
     @is_uniform(feeder) and feeder.drains_into(node, @places)
   } by {
-    prove every unit in groups[i] { node.receives(unit[0], @places) }
+    prove every candidate in groups[i] { node.receives(candidate[0], @places) }
   }
 
   spec unsorted = feeders
@@ -293,10 +294,10 @@ fn Folder.feeder_nodes(self, node: Node) -> List<Node> {
   feeders
 }
 
-// The addresses that forward into `node`, each as a unit.
-fn Folder.incoming(self, node: Node) -> List<Unit> {
+// The addresses that forward into `node`, each as a candidate.
+fn TreeBuilder.incoming(self, node: Node) -> List<AddressOrLoop> {
   proved require @forest.has_each_feeder_once(@places)
-  claim every unit in result { unit.size == 1 and node.receives(unit[0], @places) }
+  claim every candidate in result { candidate.size == 1 and node.receives(candidate[0], @places) }
   claim every address: Size {
     times_in(result, address)
       == if @fed_by(address) is some(target) { node.entrances().count_of(target) } else { 0 }
@@ -317,33 +318,37 @@ fn Folder.incoming(self, node: Node) -> List<Unit> {
 
   spec unsorted = addresses
   addresses.sort()
-  units = addresses.map(address => Unit.filled(1, address))
-  prove every address: Size { times_in(units, address) == unsorted.count_of(address) } by {
-    singles_have_the_addresses(units, addresses, address)
+  candidates = addresses.map(address => AddressOrLoop.filled(1, address))
+  prove every address: Size { times_in(candidates, address) == unsorted.count_of(address) } by {
+    singles_have_the_addresses(candidates, addresses, address)
   }
 
-  units
+  candidates
 }
 
-fn Folder.feeder_node(self, units: [Unit]) -> Node {
-  proved require @forest.has_each_feeder_once(@places), every unit in units { unit.size == 1 }
-  proved require @is_alike(units), every unit in units { unit[0] < @places.size }
-  claim @starts_from(result, units) and @is_uniform(result)
+fn TreeBuilder.feeder_node(self, candidates: [AddressOrLoop]) -> Node {
+  proved require @forest.has_each_feeder_once(@places),
+    every candidate in candidates { candidate.size == 1 }
+  proved require @is_alike(candidates),
+    every candidate in candidates { candidate[0] < @places.size }
+  claim @starts_from(result, candidates) and @is_uniform(result)
   claim result.fits_form(@places) and result.feeders.is_empty()
-  claim result.exits() == units.map(unit => unit[0])
+  claim result.exits() == candidates.map(candidate => candidate[0])
 
-  if units is [only] and @chain(only[0]) is some(chain) {
-    proof chain_starts_from(self, chain, units)
+  if candidates is [only] and @chain(only[0]) is some(chain) {
+    proof chain_starts_from(self, chain, candidates)
     return chain
   }
 
-  node = @node(units.map(unit => unit[0]))
-  prove every address: Size { times_in(units, address) == node.members.count_of(address) }
+  node = @node(candidates.map(candidate => candidate[0]))
+  prove every address: Size {
+    times_in(candidates, address) == node.members.count_of(address)
+  }
 
   node
 }
 
-fn Folder.node(self, take members: List<Size>) -> Node {
+fn TreeBuilder.node(self, take members: List<Size>) -> Node {
   flow = members.sum(member => @forest.upstream[member] + 1)
   Node {
     form: if members.size == 1 { :single } else { :fan },
@@ -354,7 +359,7 @@ fn Folder.node(self, take members: List<Size>) -> Node {
 }
 
 // Folds similar addresses that reach `first` in single file, such as the pages of a crawler trap.
-fn Folder.chain(self, first: Size) -> Node? {
+fn TreeBuilder.chain(self, first: Size) -> Node? {
   proved require @forest.has_each_feeder_once(@places)
   claim if result is some(node) {
     node.form is :chain and @is_single_file(node.members) and node.members[0] == first
@@ -377,54 +382,58 @@ fn Folder.chain(self, first: Size) -> Node? {
   Node { form: :chain, is_marked: @is_marked(first), flow, members }
 }
 
-fn Folder.is_marked(self, at: Size) -> Bool {
+fn TreeBuilder.is_marked(self, at: Size) -> Bool {
   @places[at].years_apart is some(years) and years >= @rules.gap_years
 }
 
-spec fn times_in_groups(groups: [List<Unit>], address: Size) -> Int {
+spec fn times_in_groups(groups: [List<AddressOrLoop>], address: Size) -> Int {
   groups.sum(group => times_in(group, address))
 }
 
-spec fn Folder.look_the_same(self, a: Size, b: Size) -> Bool {
+spec fn TreeBuilder.look_the_same(self, a: Size, b: Size) -> Bool {
   if a < @places.size and b < @places.size {
     @places[a].fate == @places[b].fate
       and needs_mark(@places[a], @rules) == needs_mark(@places[b], @rules)
   }
 }
 
-// Whether the units can be drawn as one.
-spec fn Folder.is_alike(self, units: [Unit]) -> Bool {
-  units.size > 0 and every unit in units {
-    unit.size == units[0].size and every i, at in unit { @look_the_same(at, units[0][i]) }
+// Whether the candidates can be drawn as one.
+spec fn TreeBuilder.is_alike(self, candidates: [AddressOrLoop]) -> Bool {
+  candidates.size > 0 and every candidate in candidates {
+    candidate.size == candidates[0].size
+      and every i, at in candidate { @look_the_same(at, candidates[0][i]) }
   }
 }
 
 // Each member of a loop has the others upstream of it, and all that drain into any of them.
-fn Folder.is_hub(self, unit: [Size]) -> Bool {
-  unit.size - 1 + unit.sum(at => @forest.upstream[at]) >= hub_size
+fn TreeBuilder.is_hub(self, candidate: [Size]) -> Bool {
+  candidate.size - 1 + candidate.sum(at => @forest.upstream[at]) >= hub_size
 }
 
-// Puts each unit in one group, which is a fan or else has only that unit.
-fn Folder.fold(self, units: [Unit]) -> List<List<Unit>> {
-  claim every address: Size { times_in_groups(result, address) == times_in(units, address) }
-  claim every group in result { @is_alike(group) and @is_among(group, units) }
+// Puts each candidate in one group, which is a fan or else has only that candidate.
+fn TreeBuilder.fold(self, candidates: [AddressOrLoop]) -> List<List<AddressOrLoop>> {
+  claim every address: Size {
+    times_in_groups(result, address) == times_in(candidates, address)
+  }
 
-  var groups = List<List<Unit>>(), loose = List<Unit>()
-  for done, unit in units {
+  claim every group in result { @is_alike(group) and @is_among(group, candidates) }
+
+  var groups = List<List<AddressOrLoop>>(), loose = List<AddressOrLoop>()
+  for done, candidate in candidates {
     invariant every address: Size {
       times_in_groups(groups, address) + times_in(loose, address)
-        == times_in(units[..done], address)
+        == times_in(candidates[..done], address)
     }
 
-    if @is_hub(unit) { groups.push([unit]) } else { loose.push(unit) }
+    if @is_hub(candidate) { groups.push([candidate]) } else { loose.push(candidate) }
   }
 
   for way in Likeness.all {
-    invariant @is_sharing_out(groups, loose, units)
+    invariant @is_sharing_out(groups, loose, candidates)
 
     // An address is in a group or else it's loose, so none is lost or repeated.
     invariant every address: Size {
-      times_in_groups(groups, address) + times_in(loose, address) == times_in(units, address)
+      times_in_groups(groups, address) + times_in(loose, address) == times_in(candidates, address)
     }
 
     if loose.size < @rules.fan_size { break }
@@ -435,7 +444,7 @@ fn Folder.fold(self, units: [Unit]) -> List<List<Unit>> {
         times_in_groups(groups, address)
             + times_in(loose, address)
             + times_in_groups(alike[done..], address)
-          == times_in(units, address)
+          == times_in(candidates, address)
       }
 
       if group.size >= @rules.fan_size {
@@ -449,12 +458,13 @@ fn Folder.fold(self, units: [Unit]) -> List<List<Unit>> {
   }
 
   rest = loose.sorted()
-  for done, unit in rest {
+  for done, candidate in rest {
     invariant every address: Size {
-      times_in_groups(groups, address) + times_in(rest[done..], address) == times_in(units, address)
+      times_in_groups(groups, address) + times_in(rest[done..], address)
+        == times_in(candidates, address)
     }
 
-    groups.push([unit])
+    groups.push([candidate])
   }
 
   groups
@@ -462,25 +472,32 @@ fn Folder.fold(self, units: [Unit]) -> List<List<Unit>> {
 
 // Loops are alike if they match hop by hop, starting from some member of each. So each is turned
 // to line up with the first of its group.
-fn Folder.group_alike(self, units: [Unit], way: Likeness) -> List<List<Unit>> {
-  claim every address: Size { times_in_groups(result, address) == times_in(units, address) }
-  claim every group in result { @is_alike(group) and @is_among(group, units) }
+fn TreeBuilder.group_alike(
+  self,
+  candidates: [AddressOrLoop],
+  way: Likeness,
+) -> List<List<AddressOrLoop>> {
+  claim every address: Size {
+    times_in_groups(result, address) == times_in(candidates, address)
+  }
 
-  var groups = List<List<Unit>>(), positions = Map<List<FanKey>, Size>()
-  for done, unit in units {
+  claim every group in result { @is_alike(group) and @is_among(group, candidates) }
+
+  var groups = List<List<AddressOrLoop>>(), positions = Map<List<FanKey>, Size>()
+  for done, candidate in candidates {
     invariant every address: Size {
-      times_in_groups(groups, address) == times_in(units[..done], address)
+      times_in_groups(groups, address) == times_in(candidates[..done], address)
     }
 
     invariant every keys, at in positions { at < groups.size and @has_keys(groups[at][0], keys) }
 
-    keys = unit.map(at => @key(at, way))
-    prove @has_keys(unit, keys)
+    keys = candidate.map(at => @key(at, way))
+    prove @has_keys(candidate, keys)
     if find_group(keys, positions) is some((at, start)) {
-      groups[at].push(turned(unit, start))
+      groups[at].push(turned(candidate, start))
     } else {
       positions[keys] = groups.size
-      groups.push([unit])
+      groups.push([candidate])
     }
   }
 
@@ -501,7 +518,7 @@ fn find_group(keys: List<FanKey>, positions: Map<List<FanKey>, Size>) -> (Size, 
 // A fan is drawn with one fate, one finding and one mark, so its members have to share them.
 data FanKey { address: Text, fate: Fate, finding: Finding, is_marked: Bool }
 
-fn Folder.key(self, at: Size, way: Likeness) -> FanKey {
+fn TreeBuilder.key(self, at: Size, way: Likeness) -> FanKey {
   place = @places[at]
   FanKey {
     address: way.key(place.entry.address),

@@ -3,7 +3,7 @@
 part of fans
 
 // The address that this one feeds, unless it's in an outlet.
-spec fn Folder.fed_by(self, address: Size) -> Size? {
+spec fn TreeBuilder.fed_by(self, address: Size) -> Size? {
   if address < @places.size and times_in(@forest.outlets, address) == 0 {
     @places[address].entry.next
   } else {
@@ -16,12 +16,12 @@ spec fn times_as_entrance(nodes: [Node], address: Size) -> Int {
 }
 
 // How many times `address` follows its target inside a chain.
-spec fn Folder.times_inside_chains(self, nodes: [Node], address: Size) -> Int {
+spec fn TreeBuilder.times_inside_chains(self, nodes: [Node], address: Size) -> Int {
   target = @fed_by(address) else return 0
   times_in_nodes(nodes, target) - times_as_entrance(nodes, target)
 }
 
-spec fn Folder.is_single_file(self, members: [Size]) -> Bool {
+spec fn TreeBuilder.is_single_file(self, members: [Size]) -> Bool {
   members.size > 0 and every i in 1..members.size {
     every address: Size {
       (address == members[i]) == (@fed_by(address) == members[i - 1])
@@ -29,11 +29,11 @@ spec fn Folder.is_single_file(self, members: [Size]) -> Bool {
   }
 }
 
-// Whether the node has just these units, and those that follow them inside a chain.
-spec fn Folder.starts_from(self, node: Node, units: [Unit]) -> Bool {
+// Whether the node has just these candidates, and those that follow them inside a chain.
+spec fn TreeBuilder.starts_from(self, node: Node, candidates: [AddressOrLoop]) -> Bool {
   every address: Size {
     node.members.count_of(address)
-      == times_in(units, address)
+      == times_in(candidates, address)
         + if @fed_by(address) is some(target) {
           node.members.count_of(target) - node.entrances().count_of(target)
         } else {
@@ -43,62 +43,68 @@ spec fn Folder.starts_from(self, node: Node, units: [Unit]) -> Bool {
 }
 
 // What still holds of `original` once it's been turned to start from any of its members.
-spec fn Folder.stands_for(self, unit: [Size], original: [Size]) -> Bool {
-  unit.size == original.size
-    and (unit.size != 1 or unit[0] == original[0])
-    and if forest.is_outlet(@places, original) { forest.is_outlet(@places, unit) }
+spec fn TreeBuilder.stands_for(self, candidate: [Size], original: [Size]) -> Bool {
+  candidate.size == original.size
+    and (candidate.size != 1 or candidate[0] == original[0])
+    and if forest.is_outlet(@places, original) { forest.is_outlet(@places, candidate) }
 }
 
-spec fn Folder.is_among(self, group: [Unit], units: [Unit]) -> Bool {
-  every unit in group {
-    any original in units { @stands_for(unit, original) }
+spec fn TreeBuilder.is_among(self, group: [AddressOrLoop], candidates: [AddressOrLoop]) -> Bool {
+  every candidate in group {
+    any original in candidates { @stands_for(candidate, original) }
   }
 }
 
-spec fn Folder.is_sharing_out(self, groups: [List<Unit>], loose: [Unit], units: [Unit]) -> Bool {
-  @is_among(loose, units) and every group in groups { @is_alike(group) and @is_among(group, units) }
+spec fn TreeBuilder.is_sharing_out(
+  self,
+  groups: [List<AddressOrLoop>],
+  loose: [AddressOrLoop],
+  candidates: [AddressOrLoop],
+) -> Bool {
+  @is_among(loose, candidates)
+    and every group in groups { @is_alike(group) and @is_among(group, candidates) }
 }
 
-spec fn Folder.has_keys(self, unit: [Size], keys: [FanKey]) -> Bool {
-  unit.size == keys.size and every i, at in unit {
+spec fn TreeBuilder.has_keys(self, candidate: [Size], keys: [FanKey]) -> Bool {
+  candidate.size == keys.size and every i, at in candidate {
     at < @places.size
       and keys[i].fate == @places[at].fate
       and keys[i].is_marked == needs_mark(@places[at], @rules)
   }
 }
 
-spec fn Folder.are_truthful(self, nodes: [Node], fate: Fate) -> Bool {
+spec fn TreeBuilder.are_truthful(self, nodes: [Node], fate: Fate) -> Bool {
   every node in nodes { node.is_truthful(fate, @places, @rules) }
 }
 
 // Whether the node is truthful in a tree that has its first member's fate.
-spec fn Folder.is_uniform(self, node: Node) -> Bool {
+spec fn TreeBuilder.is_uniform(self, node: Node) -> Bool {
   node.members.size > 0
     and node.members[0] < @places.size
     and node.is_truthful(@places[node.members[0]].fate, @places, @rules)
 }
 
-proof fn feeders_share_the_fate(folder: Folder, node: Node, feeders: [Node], fate: Fate) {
-  require fates.shares_ends(folder.places), node.is_truthful(fate, folder.places, folder.rules)
+proof fn feeders_share_the_fate(builder: TreeBuilder, node: Node, feeders: [Node], fate: Fate) {
+  require fates.shares_ends(builder.places), node.is_truthful(fate, builder.places, builder.rules)
   require every feeder in feeders {
-    folder.is_uniform(feeder) and feeder.drains_into(node, folder.places)
+    builder.is_uniform(feeder) and feeder.drains_into(node, builder.places)
   }
 
-  claim folder.are_truthful(feeders, fate)
+  claim builder.are_truthful(feeders, fate)
 }
 
-proof fn singles_have_the_addresses(units: [Unit], addresses: [Size], address: Size) {
-  require units.size == addresses.size,
-    every i, unit in units { unit.size == 1 and unit[0] == addresses[i] }
-  claim times_in(units, address) == addresses.count_of(address)
+proof fn singles_have_the_addresses(candidates: [AddressOrLoop], addresses: [Size], address: Size) {
+  require candidates.size == addresses.size,
+    every i, candidate in candidates { candidate.size == 1 and candidate[0] == addresses[i] }
+  claim times_in(candidates, address) == addresses.count_of(address)
 
-  if units.size > 0 {
-    last = units.size - 1
-    singles_have_the_addresses(units[..last], addresses[..last], address)
+  if candidates.size > 0 {
+    last = candidates.size - 1
+    singles_have_the_addresses(candidates[..last], addresses[..last], address)
   }
 }
 
-spec fn times_in_columns(outlets: [Unit], width: Int, address: Size) -> Int {
+spec fn times_in_columns(outlets: [AddressOrLoop], width: Int, address: Size) -> Int {
   outlets.sum(outlet => if 0 <= width <= outlet.size {
     outlet[..width].count_of(address)
   } else {
@@ -106,7 +112,7 @@ spec fn times_in_columns(outlets: [Unit], width: Int, address: Size) -> Int {
   })
 }
 
-proof fn one_more_column(outlets: [Unit], column: [Size], width: Int, address: Size) {
+proof fn one_more_column(outlets: [AddressOrLoop], column: [Size], width: Int, address: Size) {
   require width >= 0, column.size == outlets.size
   require every row, outlet in outlets { width < outlet.size and column[row] == outlet[width] }
   claim times_in_columns(outlets, width + 1, address)
@@ -118,14 +124,14 @@ proof fn one_more_column(outlets: [Unit], column: [Size], width: Int, address: S
   }
 }
 
-spec fn are_columns(outlets: [Unit], nodes: [Node]) -> Bool {
+spec fn are_columns(outlets: [AddressOrLoop], nodes: [Node]) -> Bool {
   every i, node in nodes {
     node.members.size == outlets.size
       and every row, outlet in outlets { i < outlet.size and node.members[row] == outlet[i] }
   }
 }
 
-proof fn first_columns(outlets: [Unit], nodes: [Node], address: Size) {
+proof fn first_columns(outlets: [AddressOrLoop], nodes: [Node], address: Size) {
   require are_columns(outlets, nodes)
   claim times_in_nodes(nodes, address) == times_in_columns(outlets, nodes.size, address)
 
@@ -136,65 +142,70 @@ proof fn first_columns(outlets: [Unit], nodes: [Node], address: Size) {
   }
 }
 
-proof fn columns_have_the_rows(outlets: [Unit], nodes: [Node], address: Size) {
+proof fn columns_have_the_rows(outlets: [AddressOrLoop], nodes: [Node], address: Size) {
   require are_columns(outlets, nodes), every outlet in outlets { outlet.size == nodes.size }
   claim times_in_nodes(nodes, address) == times_in(outlets, address)
 
   first_columns(outlets, nodes, address)
 }
 
-proof fn gathered_feeders(folder: Folder, members: [Size], address: Size) {
-  require folder.forest.has_each_feeder_once(folder.places)
-  require every member in members { member < folder.forest.feeders.size }
-  claim members.flat_map(member => folder.forest.feeders[member]).count_of(address)
-    == if folder.fed_by(address) is some(target) { members.count_of(target) } else { 0 }
+proof fn gathered_feeders(builder: TreeBuilder, members: [Size], address: Size) {
+  require builder.forest.has_each_feeder_once(builder.places)
+  require every member in members { member < builder.forest.feeders.size }
+  claim members.flat_map(member => builder.forest.feeders[member]).count_of(address)
+    == if builder.fed_by(address) is some(target) { members.count_of(target) } else { 0 }
 
   if members.size > 0 {
-    gathered_feeders(folder, members[..members.size - 1], address)
+    gathered_feeders(builder, members[..members.size - 1], address)
   }
 }
 
-proof fn single_file_count(folder: Folder, members: [Size], address: Size) {
-  require folder.is_single_file(members)
+proof fn single_file_count(builder: TreeBuilder, members: [Size], address: Size) {
+  require builder.is_single_file(members)
   claim members.count_of(address)
     == Int(members[0] == address)
-      + if folder.fed_by(address) is some(target) {
+      + if builder.fed_by(address) is some(target) {
         members[..members.size - 1].count_of(target)
       } else {
         0
       }
 
   if members.size > 1 {
-    single_file_count(folder, members[..members.size - 1], address)
+    single_file_count(builder, members[..members.size - 1], address)
   }
 }
 
-proof fn chain_starts_from(folder: Folder, node: Node, units: [Unit]) {
-  require node.form is :chain, folder.is_single_file(node.members)
-  require units.size == 1, units[0].size == 1, units[0][0] == node.members[0]
-  claim folder.starts_from(node, units)
+proof fn chain_starts_from(builder: TreeBuilder, node: Node, candidates: [AddressOrLoop]) {
+  require node.form is :chain, builder.is_single_file(node.members)
+  require candidates.size == 1, candidates[0].size == 1, candidates[0][0] == node.members[0]
+  claim builder.starts_from(node, candidates)
 
   prove every address: Size {
     node.members.count_of(address)
-      == times_in(units, address)
-        + if folder.fed_by(address) is some(target) {
+      == times_in(candidates, address)
+        + if builder.fed_by(address) is some(target) {
           node.members.count_of(target) - node.entrances().count_of(target)
         } else {
           0
         }
   } by {
-    single_file_count(folder, node.members, address)
+    single_file_count(builder, node.members, address)
   }
 }
 
-proof fn nodes_have_the_groups(folder: Folder, groups: [List<Unit>], nodes: [Node], address: Size) {
-  require nodes.size == groups.size, every i, node in nodes { folder.starts_from(node, groups[i]) }
+proof fn nodes_have_the_groups(
+  builder: TreeBuilder,
+  groups: [List<AddressOrLoop>],
+  nodes: [Node],
+  address: Size,
+) {
+  require nodes.size == groups.size, every i, node in nodes { builder.starts_from(node, groups[i]) }
   claim times_in_nodes(nodes, address)
-    == times_in_groups(groups, address) + folder.times_inside_chains(nodes, address)
+    == times_in_groups(groups, address) + builder.times_inside_chains(nodes, address)
 
   if nodes.size > 0 {
     last = nodes.size - 1
-    nodes_have_the_groups(folder, groups[..last], nodes[..last], address)
+    nodes_have_the_groups(builder, groups[..last], nodes[..last], address)
   }
 }
 
@@ -236,7 +247,7 @@ spec fn is_joined_so_far(nodes: [Node], done: Int, outlet_size: Int, places: [Pl
     }
 }
 
-proof fn columns_are_joined(outlets: [Unit], nodes: [Node], places: [Place]) {
+proof fn columns_are_joined(outlets: [AddressOrLoop], nodes: [Node], places: [Place]) {
   require outlets.size > 0, are_columns(outlets, nodes)
   require every outlet in outlets {
     outlet.size == nodes.size and forest.is_outlet(places, outlet)
@@ -279,7 +290,7 @@ proof fn growing_joins(
   }
 }
 
-spec fn Folder.is_fully_grown(self, all: [Tree]) -> Bool {
+spec fn TreeBuilder.is_fully_grown(self, all: [Tree]) -> Bool {
   every address: Size {
     times_in_trees(all, address)
       == if @fed_by(address) is some(target) {
@@ -290,54 +301,55 @@ spec fn Folder.is_fully_grown(self, all: [Tree]) -> Bool {
   }
 }
 
-proof fn once_on_the_way(folder: Folder, all: [Tree], from: Size, end: Size, hops: Int) {
-  require folder.is_fully_grown(all), forest.has_each_end_once(folder.forest.outlets, folder.places)
-  require times_in(folder.forest.outlets, end) == 1
-  require drainage.arrives(folder.places.map(place => place.entry.next), from, end, hops)
+proof fn once_on_the_way(builder: TreeBuilder, all: [Tree], from: Size, end: Size, hops: Int) {
+  require builder.is_fully_grown(all),
+    forest.has_each_end_once(builder.forest.outlets, builder.places)
+  require times_in(builder.forest.outlets, end) == 1
+  require drainage.arrives(builder.places.map(place => place.entry.next), from, end, hops)
   claim times_in_trees(all, from) == 1
   decreases hops
 
-  if hops > 0 and folder.fed_by(from) is some(target) {
-    once_on_the_way(folder, all, target, end, hops - 1)
+  if hops > 0 and builder.fed_by(from) is some(target) {
+    once_on_the_way(builder, all, target, end, hops - 1)
   }
 }
 
-proof fn each_is_drawn_once(folder: Folder, groups: [List<Unit>], all: [Tree]) {
-  require fates.is_drained(folder.places),
-    forest.has_each_end_once(folder.forest.outlets, folder.places)
+proof fn each_is_drawn_once(builder: TreeBuilder, groups: [List<AddressOrLoop>], all: [Tree]) {
+  require fates.is_drained(builder.places),
+    forest.has_each_end_once(builder.forest.outlets, builder.places)
   require every address: Size {
-    times_in_groups(groups, address) == times_in(folder.forest.outlets, address)
+    times_in_groups(groups, address) == times_in(builder.forest.outlets, address)
   }
 
-  require all.size == groups.size, every i, tree in all { folder.is_grown_from(groups[i], tree) }
+  require all.size == groups.size, every i, tree in all { builder.is_grown_from(groups[i], tree) }
   claim every address: Size {
-    times_in_trees(all, address) == Int(address < folder.places.size)
+    times_in_trees(all, address) == Int(address < builder.places.size)
   }
 
   prove every address: Size {
     times_in_trees(all, address)
-      == if folder.fed_by(address) is some(target) {
+      == if builder.fed_by(address) is some(target) {
         times_in_trees(all, target)
       } else {
-        times_in(folder.forest.outlets, address)
+        times_in(builder.forest.outlets, address)
       }
   }
 
-  prove folder.is_fully_grown(all)
+  prove builder.is_fully_grown(all)
   prove every at: Size {
     every hops: Int {
-      if at < folder.places.size
+      if at < builder.places.size
           and drainage.arrives(
-            folder.places.map(other => other.entry.next),
+            builder.places.map(other => other.entry.next),
             at,
-            folder.places[at].end,
+            builder.places[at].end,
             hops,
           ) {
         times_in_trees(all, at) == 1
       }
     }
   } by {
-    once_on_the_way(folder, all, at, folder.places[at].end, hops)
+    once_on_the_way(builder, all, at, builder.places[at].end, hops)
   }
 }
 
