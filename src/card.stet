@@ -1,11 +1,11 @@
 // Draws one tree on a card, under a heading that names its end and gives its count.
 import markup
 import math { pi, tau }
-import ./fans { Node, Tree }
 import ./labels { Label }
 import ./layout { Branch, Layout, Ring }
 import ./shapes { moved }
 import ./style { Font }
+import ./trees { Node, Tree }
 
 // All lengths are in pixels.
 const padding = 16

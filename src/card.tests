@@ -1,10 +1,11 @@
 import ./captures { Capture }
+import ./fans
 import ./fates
 import ./helpers { answer, date, redirect }
 
 fn card_of(all: [Capture]) -> Text {
   places = fates.on_day(all, date("2010-01-01"))
-  tree = fans.trees(places, fans.Rules { fan_size: 2, gap_years: 2 })[0]
+  tree = fans.trees(places, trees.Rules { fan_size: 2, gap_years: 2 })[0]
   of(tree, tree.nodes.map(node => labels.of(node, places, "http://a.org"))).markup.xml()
 }
 

@@ -1,8 +1,8 @@
 // The words that the picture shows for a node.
 import time
-import ./fans { Node }
 import ./fates { Place }
 import ./likeness
+import ./trees { Node }
 
 const max_name_size = 56
 const max_tooltip_lines = 20

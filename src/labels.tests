@@ -1,11 +1,12 @@
 import ./captures { Capture }
+import ./fans
 import ./fates
 import ./helpers { answer, date, redirect }
 
 // The labels of the largest tree, from its end outward.
 fn labels_of(all: [Capture], site: Str = "http://a.org") -> List<Label> {
   places = fates.on_day(all, date("2010-01-01"))
-  fans.trees(places, fans.Rules { fan_size: 2, gap_years: 1 })[0].nodes
+  fans.trees(places, trees.Rules { fan_size: 2, gap_years: 1 })[0].nodes
     .map(node => of(node, places, site))
 }
 

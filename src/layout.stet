@@ -1,6 +1,6 @@
 // Places a tree's nodes around its outlet, which is at (0, 0). Branches lie level on both sides, so
 // that their labels can be read, and each has a band of rows to itself, so that none overlap.
-import ./fans { Tree }
+import ./trees { Tree }
 
 pub const row_height = 44
 const end_radius = 18

@@ -1,9 +1,10 @@
 import ./captures { Capture }
+import ./fans
 import ./fates
 import ./helpers { Reply, capture_each_page, date, redirect }
 
 fn trees_of(all: [Capture]) -> List<Tree> {
-  fans.trees(fates.on_day(all, date("2010-01-01")), fans.Rules { fan_size: 4, gap_years: 2 })
+  fans.trees(fates.on_day(all, date("2010-01-01")), trees.Rules { fan_size: 4, gap_years: 2 })
 }
 
 fn layout_of(hops: [(Str, Str)]) -> Layout {

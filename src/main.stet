@@ -5,7 +5,6 @@ import system
 import time
 import ./captures
 import ./error_pages
-import ./fans
 import ./fates
 import ./input/contents { Contents }
 import ./input/formats
@@ -13,6 +12,7 @@ import ./listing
 import ./overwriting
 import ./picture
 import ./revisits
+import ./trees
 
 type Files = List<cli.FileOrDash> where it.size > 0
 
@@ -20,12 +20,12 @@ type Files = List<cli.FileOrDash> where it.size > 0
 data Options {
   // CDX indexes, CSV files with the columns url, timestamp, status and location, or -
   files: Files,
-  day: time.Date,                // the day to examine, as YYYY-MM-DD
-  out: cli.File?,                // save to this file, and don't print
-  fan_size: fans.FanSize = 5,    // fold similar addresses when there are at least this many
-  gap_years: fans.GapYears = 2,  // mark hops whose captures are at least this many years apart
-  error_pages: List<Text>,       // count this page, and all that end there, as dead ends
-  list: Bool,                    // list every address as CSV, in place of the picture
+  day: time.Date,                 // the day to examine, as YYYY-MM-DD
+  out: cli.File?,                 // save to this file, and don't print
+  fan_size: trees.FanSize = 5,    // fold similar addresses when there are at least this many
+  gap_years: trees.GapYears = 2,  // mark hops whose captures are at least this many years apart
+  error_pages: List<Text>,        // count this page, and all that end there, as dead ends
+  list: Bool,                     // list every address as CSV, in place of the picture
 }
 
 Options is cli.Cli {
@@ -61,7 +61,7 @@ fn run(options: Options) {
     io.print_error("basins: error page not in the files: {page}")
   }
 
-  rules = fans.Rules { fan_size: options.fan_size, gap_years: options.gap_years }
+  rules = trees.Rules { fan_size: options.fan_size, gap_years: options.gap_years }
   output = if options.list { listing.text(places) } else { picture.svg(places, options.day, rules) }
 
   // The file may have been filled since, even by the pipeline that brought the captures.

@@ -2,12 +2,13 @@
 import markup
 import time
 import ./card { Card }
-import ./fans { Rules, Tree }
+import ./fans
 import ./fates { Fate, Place }
 import ./labels
 import ./packing { Extent }
 import ./shapes { moved }
 import ./style { Font }
+import ./trees { Rules, Tree }
 
 // All lengths are in pixels.
 const margin = 32

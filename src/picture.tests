@@ -260,7 +260,7 @@ test "the style shows a marked hop as dashed" {
 }
 
 // In a browser, the legend's letters take a little under 7 pixels each.
-fn check_legend_fits(gap_years: fans.GapYears) {
+fn check_legend_fits(gap_years: trees.GapYears) {
   sheet = picture_reader.parse(svg([], date(day), Rules { fan_size: 2, gap_years }))
   [_, _, _, contents] =
     sheet.children else panic("a sheet has a title, a style, paper and contents")
@@ -275,7 +275,7 @@ fn check_legend_fits(gap_years: fans.GapYears) {
 
 test "the legend isn't cut off" { check_legend_fits(10) }
 
-test "the legend isn't cut off with any number of years" (gap_years: fans.GapYears) {
+test "the legend isn't cut off with any number of years" (gap_years: trees.GapYears) {
   check_legend_fits(gap_years)
 }
 
