@@ -19,7 +19,7 @@ The addresses that end in one place are drawn as a tree that points inward, and 
 
 With `--list`, it prints a row for each address in place of the picture. These are four of them:
 
-    $ tmp/main examples/harbor-museum.csv --on 2012-06-30 --list | grep -E '^url|/(donate|giftshop.htm|hours.htm|print),'
+    $ tmp/main examples/harbor-museum.csv --on 2012-06-30 --list | grep -E '^url|^[^,]*/(donate|giftshop.htm|hours.htm|print),'
     url,fate,ends_at,captured,status,location,years_apart
     http://harbor-museum.example/donate,unknown,https://giving.example/harbor,2010-12-24,302,https://giving.example/harbor,
     http://harbor-museum.example/giftshop.htm,dead end,http://harbor-museum.example/shop/,2006-11-20,301,http://harbor-museum.example/shop/,4
@@ -73,6 +73,8 @@ Standard error gets a count of the rows set aside and of the revisits with no or
     basins: revisits with no original: 1
 
 ## Fates
+This table gives each address its fate. An error page is one that you name as such, as described below.
+
 | An address ends at | When |
 |-|-|
 | a page | the last capture on its way has a 2xx status, or 304, and isn't of an error page |
@@ -80,7 +82,7 @@ Standard error gets a count of the rows set aside and of the revisits with no or
 | a loop | its redirects never stop |
 | an unknown | it reaches an address with no capture by that day, a redirect whose location is missing or broken, a correction, or a revisit with no original |
 
-A *correction* is a redirect to its own address under another spelling, as from `http://a.org:80/y` to `http://a.org/y`. It doesn't show what was there, so it's never taken for a loop. Error pages are explained below.
+A *correction* is a redirect to its own address under another spelling, as from `http://a.org:80/y` to `http://a.org/y`. It doesn't show what was there, so it's never taken for a loop.
 
 ### Ties
 If an address has several captures at one instant, it uses the first of these kinds that it has. Of several of that kind, it uses the last row.
