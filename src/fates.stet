@@ -78,6 +78,21 @@ pub fn on_day(all: [Capture], day: time.Date, error_pages: Set<Text> = Set()) ->
       }
   }
 
+  // Rule 3: the fate is a loop just when the end forwards too, so that the redirects never stop.
+  claim every place in result {
+    place.end < result.size
+      and (place.fate is :endless) == (result[place.end].entry.next is not none)
+  }
+
+  // Rule 3: a correction never makes a loop. Its address is unknown and ends at itself, as does one
+  // that uses a revisit with no original.
+  claim every at, place in result {
+    if place.entry.evidence is :captured(capture)
+        and (capture.location is :correction or capture.status is none) {
+      place.fate is :unknown and place.end == at
+    }
+  }
+
   // Rule 2: an address that has no capture by that day is unknown.
   claim every place in result {
     if not all.any(
@@ -96,21 +111,6 @@ pub fn on_day(all: [Capture], day: time.Date, error_pages: Set<Text> = Set()) ->
           and (status >= 400
             or (status is 200..=299 | 304 and error_pages.has(result[place.end].entry.address)))
       }
-  }
-
-  // Rule 7: the fate is a loop just when the end forwards too, so that the redirects never stop.
-  claim every place in result {
-    place.end < result.size
-      and (place.fate is :endless) == (result[place.end].entry.next is not none)
-  }
-
-  // Rule 7: a correction never makes a loop. Its address is unknown and ends at itself, as does one
-  // that uses a revisit with no original.
-  claim every at, place in result {
-    if place.entry.evidence is :captured(capture)
-        and (capture.location is :correction or capture.status is none) {
-      place.fate is :unknown and place.end == at
-    }
   }
 
   // For rule 5: a gap is between the address's own capture and the one that its target uses.
@@ -138,7 +138,7 @@ pub fn on_day(all: [Capture], day: time.Date, error_pages: Set<Text> = Set()) ->
   })
 }
 
-// Rule 12: naming more error pages, or fewer, can only change the fates of the addresses that end
+// Rule 10: naming more error pages, or fewer, can only change the fates of the addresses that end
 // at those pages, and only between a page and a dead end. Only those pages' findings change.
 pub proof fn naming_changes_nothing_else(
   all: [Capture],
